@@ -1,0 +1,21 @@
+# Notes
+
+## Open questions about the spec
+- **Which blocks can't a layout describe?** The spec doesn't say. Here both layouts have a header of
+  4 bytes, since a live block can't move to make room for a larger one. The binned header spends
+  two more bits on flags, so it can't describe a live block of 512 MiB or more. The chain can
+  describe every block, so going back to it is never refused.
+- **What is a unit of work?** The spec doesn't say. Here it's one block, live or free, which takes
+  constant time whatever its size. A budget isn't a length of time.
+
+## Rules that must always hold
+1. My live blocks never move, and their bytes change only when I write them.
+2. A conversion doesn't start while there's a block that the target layout can't describe. The
+   refusal names that block, and changes nothing.
+3. No step does more work than the budget that I gave it.
+4. Every free byte is in exactly one layout's lists, and no live byte is in any.
+5. I can allocate and free at any point of a conversion. Free neighbors always merge, even across
+   the frontier, so I'm only told that there's no room if no gap is large enough.
+6. If I keep stepping, the conversion ends, whatever is allocated or freed meanwhile. I can reverse
+   it at any point, subject to rule 2.
+7. An address that isn't a live block's is refused, so a second free can't damage the heap.
