@@ -2,3 +2,93 @@
 // blocks stay put and calls continue.
 
 pub module
+
+import ./arena { Arena, first_block }
+import ./chain { Chain }
+import ./header
+
+pub type Layout = header.Layout
+
+// From 32 bytes to 2 GiB, which is as much as a chain header can describe.
+pub type HeapSize = arena.HeapSize
+
+// The offset of a block's contents in its heap, which is a multiple of 16 and never 0.
+pub type Address = Int
+
+// A block's size counts its header and its padding.
+pub data Block { address: Address, size: Size, layout: Layout, is_free: Bool }
+
+pub type AllocateError = no_room
+
+AllocateError is Shown {
+  fn text(self) -> Text {
+    match self {
+      :no_room => "no free block is large enough"
+    }
+  }
+}
+
+pub data NotLive { address: Address }
+
+NotLive is Shown {
+  fn text(self) -> Text { "no live block has the address {@address}" }
+}
+
+pub type Heap { arena: Arena, chain: Chain }
+
+// An empty heap. Its size is rounded down to a multiple of 16, and 16 of those bytes are reserved.
+pub fn Heap.new(size: HeapSize) -> Heap {
+  var heap = Heap { arena: Arena.new(size), chain: Chain.new() }
+  heap.chain.push_first(edit heap.arena, first_block, heap.arena.end() - first_block)
+  heap
+}
+
+// Returns the address of a new block of `length` bytes, which hold whatever was there before.
+pub fn Heap.allocate(edit self, length: Size) -> Address fails AllocateError {
+  claim never allocates
+
+  block = @chain.allocate(edit @arena, length) else fail :no_room
+  @arena.mark_live(block)
+  block
+}
+
+pub fn Heap.free(edit self, address: Address) fails NotLive {
+  claim never allocates
+
+  if not @is_live(address) { fail NotLive { address } }
+  @chain.free(edit @arena, address)
+  @arena.mark_free(address)
+}
+
+pub fn Heap.is_live(self, address: Address) -> Bool { @arena.is_live(address) }
+
+// A live block's contents, exactly as long as was asked for, to read or to change in place.
+pub fn Heap.bytes(self, address: Address) -> edit [u8] fails NotLive {
+  if not @is_live(address) { fail NotLive { address } }
+  @arena.contents(address)
+}
+
+// The total size of the blocks in the free list.
+pub fn Heap.free_bytes(self) -> Size { @chain.free_bytes }
+
+// Every block, in order of address. This visits the whole heap, so it's for diagnosis.
+pub fn Heap.blocks(self) -> List<Block> {
+  var blocks = List<Block>(), address = first_block
+  while address < @arena.end() {
+    block = @block_at(address)
+    blocks.push(block)
+    address += block.size
+  }
+
+  blocks
+}
+
+// The blocks that the free list leads to. This is for diagnosis too.
+pub fn Heap.free_list(self) -> List<Block> {
+  @chain.free_list(@arena).map(address => @block_at(address))
+}
+
+fn Heap.block_at(self, address: Address) -> Block {
+  found = @arena.header(address)
+  Block { address, size: found.size(), layout: found.layout(), is_free: found.is_free() }
+}

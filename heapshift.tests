@@ -1,0 +1,63 @@
+// Draws each block as its layout's initial and its size in units of 16 bytes, with a capital letter
+// if it's live. "C1 c3" is a live block of 16 bytes and a free one of 48, both in the chain.
+fn Heap.picture(self) -> Text {
+  words = @blocks().map(block => {
+    initial = block.layout.name[..1]
+    "{if block.is_free { initial } else { initial.upper_ascii() }}{block.size / 16}"
+  })
+
+  words.join(" ")
+}
+
+// A heap with no room left, whose blocks have 16 bytes each and are at 16, 32 and so on.
+fn full_heap(count: Size) -> Heap {
+  var heap = Heap.new(16 + 16 * count)
+  for _ in 0..count { _ = heap.allocate(12) }
+  heap
+}
+
+test "a block has exactly the bytes that were asked for" {
+  var heap = Heap.new(160)
+  word = heap.allocate(5)
+  empty = heap.allocate(0)
+  heap.bytes(word).copy_from("hello")
+  expect heap.bytes(word) == "hello".bytes and heap.bytes(empty).is_empty()
+  expect (word, empty) == (16, 32) and heap.picture() == "C1 C1 c7"
+}
+
+test "one block can fill the heap, whose size is rounded down" {
+  var heap = Heap.new(each(160, 175))
+  expect heap.allocate(each(141, 1 << 56)) fails :no_room
+  _ = heap.allocate(140)
+  expect heap.free_bytes() == 0
+  expect heap.allocate(0) fails :no_room
+}
+
+test "a freed block merges with free neighbors on either side" {
+  var heap = full_heap(6)
+  heap.free(32)
+  heap.free(96)
+  expect heap.picture() == "C1 c1 C1 C1 C1 c1"
+  heap.free(48)
+  heap.free(80)
+  expect heap.picture() == "C1 c2 C1 c2"
+  heap.free(64)
+  expect heap.picture() == "C1 c5"
+  expect heap.free_list().map(block => block.address) == [32] and heap.free_bytes() == 80
+}
+
+test "an address that isn't a live block's is refused" {
+  var heap = full_heap(3)
+  heap.free(32)
+  address = each(32, 0, 17, 64, -16, Int.min_value(), Int.max_value())
+  expect heap.free(address) fails NotLive { address }
+  expect heap.bytes(address) fails NotLive { address }
+  expect heap.picture() == "C1 c1 C1"
+}
+
+test "contents that look like a header don't make a block" {
+  var heap = Heap.new(160)
+  block = heap.allocate(60)
+  heap.bytes(block).store_le32(12, header.Header.chain_live(12).bits)
+  expect heap.free(block + 16) fails NotLive { .. }
+}
