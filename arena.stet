@@ -49,6 +49,20 @@ pub fn Arena.next_link(self, block: Int) -> Size { Int(@bytes.load_le32(block)) 
 
 pub fn Arena.set_next_link(edit self, block: Int, next: Int) { @bytes.store_le32(block, u32(next)) }
 
+// A free binned block also links to the one before it in its list.
+pub fn Arena.back_link(self, block: Int) -> Size { Int(@bytes.load_le32(block + 4)) }
+
+pub fn Arena.set_back_link(edit self, block: Int, back: Int) {
+  @bytes.store_le32(block + 4, u32(back))
+}
+
+// And its last 4 bytes are a tag that repeats its size, where the block after it can find that.
+pub fn Arena.tag_before(self, block: Int) -> Size { Int(@bytes.load_le32(block - header_size - 4)) }
+
+pub fn Arena.set_tag_before(edit self, block: Int, size: Int) {
+  @bytes.store_le32(block - header_size - 4, u32(size))
+}
+
 // The blocks of the free list that starts with `first`.
 pub fn Arena.list_from(self, first: Int) -> List<Int> {
   var blocks = List<Int>(), block = first

@@ -11,7 +11,7 @@ pub type Chain { rover: Size = nowhere, pub readonly free_bytes: Int = 0 }
 
 pub fn Chain.new() -> Chain { Chain {} }
 
-pub fn Chain.free_list(self, arena: Arena) -> List<Int> {
+pub fn Chain.free_blocks(self, arena: Arena) -> List<Int> {
   arena.list_from(arena.next_link(nowhere))
 }
 

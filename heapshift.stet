@@ -4,6 +4,7 @@
 pub module
 
 import ./arena { Arena, first_block }
+import ./bins { Bins }
 import ./chain { Chain }
 import ./header
 
@@ -18,12 +19,14 @@ pub type Address = Int
 // A block's size counts its header and its padding.
 pub data Block { address: Address, size: Size, layout: Layout, is_free: Bool }
 
-pub type AllocateError = no_room
+// `too_long` means that the layout couldn't describe such a block, however much room it had.
+pub type AllocateError = no_room | too_long(Layout)
 
 AllocateError is Shown {
   fn text(self) -> Text {
     match self {
       :no_room => "no free block is large enough"
+      :too_long(layout) => "a {layout} block holds at most {layout.max_length} bytes"
     }
   }
 }
@@ -34,12 +37,17 @@ NotLive is Shown {
   fn text(self) -> Text { "no live block has the address {@address}" }
 }
 
-pub type Heap { arena: Arena, chain: Chain }
+pub type Heap { arena: Arena, chain: Chain, bins: Bins, pub readonly layout: Layout }
 
 // An empty heap. Its size is rounded down to a multiple of 16, and 16 of those bytes are reserved.
-pub fn Heap.new(size: HeapSize) -> Heap {
-  var heap = Heap { arena: Arena.new(size), chain: Chain.new() }
-  heap.chain.push_first(edit heap.arena, first_block, heap.arena.end() - first_block)
+pub fn Heap.new(size: HeapSize, layout: Layout) -> Heap {
+  var heap = Heap { arena: Arena.new(size), chain: Chain.new(), bins: Bins.new(), layout }
+  room = heap.arena.end() - first_block
+  match layout {
+    :chain => heap.chain.push_first(edit heap.arena, first_block, room)
+    :binned => heap.bins.insert(edit heap.arena, first_block, room)
+  }
+
   heap
 }
 
@@ -47,7 +55,10 @@ pub fn Heap.new(size: HeapSize) -> Heap {
 pub fn Heap.allocate(edit self, length: Size) -> Address fails AllocateError {
   claim never allocates
 
-  block = @chain.allocate(edit @arena, length) else fail :no_room
+  if length > @layout.max_length { fail :too_long(@layout) }
+  block =
+    @bins.allocate(edit @arena, length) else @chain.allocate(edit @arena, length) else fail :no_room
+
   @arena.mark_live(block)
   block
 }
@@ -56,7 +67,11 @@ pub fn Heap.free(edit self, address: Address) fails NotLive {
   claim never allocates
 
   if not @is_live(address) { fail NotLive { address } }
-  @chain.free(edit @arena, address)
+  match @arena.header(address).layout() {
+    :chain => @chain.free(edit @arena, address)
+    :binned => @bins.free(edit @arena, address)
+  }
+
   @arena.mark_free(address)
 }
 
@@ -68,8 +83,13 @@ pub fn Heap.bytes(self, address: Address) -> edit [u8] fails NotLive {
   @arena.contents(address)
 }
 
-// The total size of the blocks in the free list.
-pub fn Heap.free_bytes(self) -> Size { @chain.free_bytes }
+// The total size of the blocks in one layout's free lists.
+pub fn Heap.free_bytes(self, layout: Layout) -> Size {
+  match layout {
+    :chain => @chain.free_bytes
+    :binned => @bins.free_bytes
+  }
+}
 
 // Every block, in order of address. This visits the whole heap, so it's for diagnosis.
 pub fn Heap.blocks(self) -> List<Block> {
@@ -83,9 +103,14 @@ pub fn Heap.blocks(self) -> List<Block> {
   blocks
 }
 
-// The blocks that the free list leads to. This is for diagnosis too.
-pub fn Heap.free_list(self) -> List<Block> {
-  @chain.free_list(@arena).map(address => @block_at(address))
+// The blocks that one layout's free lists lead to. This is for diagnosis too.
+pub fn Heap.free_blocks(self, layout: Layout) -> List<Block> {
+  addresses = match layout {
+    :chain => @chain.free_blocks(@arena)
+    :binned => @bins.free_blocks(@arena)
+  }
+
+  addresses.map(address => @block_at(address))
 }
 
 fn Heap.block_at(self, address: Address) -> Block {

@@ -10,14 +10,14 @@ fn Heap.picture(self) -> Text {
 }
 
 // A heap with no room left, whose blocks have 16 bytes each and are at 16, 32 and so on.
-fn full_heap(count: Size) -> Heap {
-  var heap = Heap.new(16 + 16 * count)
+fn full_heap(count: Size, layout: Layout) -> Heap {
+  var heap = Heap.new(16 + 16 * count, layout)
   for _ in 0..count { _ = heap.allocate(12) }
   heap
 }
 
 test "a block has exactly the bytes that were asked for" {
-  var heap = Heap.new(160)
+  var heap = Heap.new(160, :chain)
   word = heap.allocate(5)
   empty = heap.allocate(0)
   heap.bytes(word).copy_from("hello")
@@ -26,15 +26,17 @@ test "a block has exactly the bytes that were asked for" {
 }
 
 test "one block can fill the heap, whose size is rounded down" {
-  var heap = Heap.new(each(160, 175))
-  expect heap.allocate(each(141, 1 << 56)) fails :no_room
+  layout = each(Layout.all)
+  var heap = Heap.new(each(160, 175), layout)
+  expect heap.allocate(each(141, layout.max_length)) fails :no_room
+  expect heap.allocate(each(layout.max_length + 1, 1 << 56)) fails :too_long(layout)
   _ = heap.allocate(140)
-  expect heap.free_bytes() == 0
+  expect heap.free_bytes(layout) == 0
   expect heap.allocate(0) fails :no_room
 }
 
 test "a freed block merges with free neighbors on either side" {
-  var heap = full_heap(6)
+  var heap = full_heap(6, :chain)
   heap.free(32)
   heap.free(96)
   expect heap.picture() == "C1 c1 C1 C1 C1 c1"
@@ -43,11 +45,12 @@ test "a freed block merges with free neighbors on either side" {
   expect heap.picture() == "C1 c2 C1 c2"
   heap.free(64)
   expect heap.picture() == "C1 c5"
-  expect heap.free_list().map(block => block.address) == [32] and heap.free_bytes() == 80
+  expect heap.free_blocks(:chain).map(block => block.address) == [32]
+    and heap.free_bytes(:chain) == 80
 }
 
 test "an address that isn't a live block's is refused" {
-  var heap = full_heap(3)
+  var heap = full_heap(3, :chain)
   heap.free(32)
   address = each(32, 0, 17, 64, -16, Int.min_value(), Int.max_value())
   expect heap.free(address) fails NotLive { address }
@@ -56,8 +59,33 @@ test "an address that isn't a live block's is refused" {
 }
 
 test "contents that look like a header don't make a block" {
-  var heap = Heap.new(160)
+  var heap = Heap.new(160, :chain)
   block = heap.allocate(60)
   heap.bytes(block).store_le32(12, header.Header.chain_live(12).bits)
   expect heap.free(block + 16) fails NotLive { .. }
+}
+
+test "a freed binned block finds its neighbors by their tags and headers" {
+  var heap = full_heap(6, :binned)
+  for address in [32, 96, 48, 80] { heap.free(address) }
+  expect heap.picture() == "B1 b2 B1 b2"
+  heap.free(64)
+  expect heap.picture() == "B1 b5" and heap.free_bytes(:binned) == 80
+}
+
+test "the bins give out a hole of the right size, and spare a larger one" {
+  var heap = full_heap(6, :binned)
+  for address in [16, 32, 48, 80] { heap.free(address) }
+  expect heap.allocate(12) == 80
+}
+
+test "a block that fits is found behind a smaller one in the same bin" {
+  var heap = Heap.new(16 + 528 + 16 + 512, :binned)
+  larger = heap.allocate(524)
+  _ = heap.allocate(0)
+  smaller = heap.allocate(508)
+  heap.free(larger)
+  heap.free(smaller)
+  expect heap.allocate(525) fails :no_room
+  expect heap.allocate(524) == larger
 }

@@ -1,7 +1,7 @@
 // Runs a heap beside a plain list of what's been allocated, and checks the rules of NOTES.md after
 // every call. The list knows nothing of headers or links, and works out its gaps from scratch.
 
-import heapshift { Heap }
+import heapshift { Heap, Layout }
 import random
 
 data Allocation { address: Int, length: Size, seed: u8 }
@@ -9,7 +9,7 @@ data Span { address: Int, size: Int }
 
 type Trial { heap: Heap, size: Int, allocations: List<Allocation> = [], next_seed: u8 = 1 }
 
-fn Trial.new(size: Int) -> Trial { Trial { heap: Heap.new(size), size } }
+fn Trial.new(size: Int, layout: Layout) -> Trial { Trial { heap: Heap.new(size, layout), size } }
 
 fn size_of(length: Size) -> Int { (length + 4).round_up(16) }
 
@@ -73,8 +73,11 @@ fn Trial.check_live_blocks(self) {
 fn Trial.check_free_blocks(self) {
   free = @heap.blocks().filter(block => block.is_free)
   expect spans_of(free) == @gaps()
-  expect @heap.free_list() == free
-  expect @heap.free_bytes() == free.sum(block => block.size)
+  for layout in Layout.all {
+    own = free.filter(block => block.layout == layout)
+    expect @heap.free_blocks(layout).sorted_by(block => block.address) == own
+    expect @heap.free_bytes(layout) == own.sum(block => block.size)
+  }
 }
 
 type Call = allocate(u8) | free(u8) | free_address(u8)
@@ -92,8 +95,8 @@ fn Trial.call(edit self, call: Call) {
   @check_free_blocks()
 }
 
-test "the rules hold after any calls" (calls: List<Call>) {
-  var trial = Trial.new(512)
+test "the rules hold after any calls" (layout: Layout, calls: List<Call>) {
+  var trial = Trial.new(512, layout)
   for call in calls { trial.call(call) }
 }
 
@@ -108,7 +111,7 @@ fn random_call(edit rng: random.Rng) -> Call {
 }
 
 // Generated lists are short, and seldom fill a heap or break it into many pieces.
-test "the rules hold through a long run" (seed: u32) {
-  var trial = Trial.new(1024), rng = random.new(seed)
+test "the rules hold through a long run" (layout: Layout, seed: u32) {
+  var trial = Trial.new(1024, layout), rng = random.new(seed)
   for _ in 0..300 { trial.call(random_call(edit rng)) }
 }
