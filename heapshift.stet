@@ -26,7 +26,7 @@ AllocateError is Shown {
   fn text(self) -> Text {
     match self {
       :no_room => "no free block is large enough"
-      :too_long(layout) => "a {layout} block holds at most {layout.max_length} bytes"
+      :too_long(layout) => limit_text(layout)
     }
   }
 }
@@ -36,6 +36,17 @@ pub data NotLive { address: Address }
 NotLive is Shown {
   fn text(self) -> Text { "no live block has the address {@address}" }
 }
+
+// A live block that's longer than a layout's header can describe.
+pub data Misfit { address: Address, length: Size, layout: Layout }
+
+Misfit is Shown {
+  fn text(self) -> Text {
+    "the block at {@address} holds {@length} bytes, and {limit_text(@layout)}"
+  }
+}
+
+fn limit_text(layout: Layout) -> Text { "a {layout} block holds at most {layout.max_length} bytes" }
 
 pub type Heap { arena: Arena, chain: Chain, bins: Bins, pub readonly layout: Layout }
 
@@ -81,6 +92,24 @@ pub fn Heap.is_live(self, address: Address) -> Bool { @arena.is_live(address) }
 pub fn Heap.bytes(self, address: Address) -> edit [u8] fails NotLive {
   if not @is_live(address) { fail NotLive { address } }
   @arena.contents(address)
+}
+
+// The blocks that would stop a conversion to this layout, in order of address. It takes constant
+// time, so it's safe to ask a busy heap.
+pub fn Heap.misfits(self, layout: Layout) -> List<Misfit> {
+  // Cut the heap into zones as long as the shortest misfit. A misfit then runs to the end of the
+  // zone that it starts in, so only the last live block to start in each zone can be one.
+  zone = layout.max_length + 1
+  var found = List<Misfit>()
+  for index in 0..@arena.end() / zone {
+    address = @arena.live_block_before((index + 1) * zone) else continue
+    length = @arena.header(address).length()
+    if address >= index * zone and length > layout.max_length {
+      found.push(Misfit { address, length, layout })
+    }
+  }
+
+  found
 }
 
 // The total size of the blocks in one layout's free lists.

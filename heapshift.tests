@@ -89,3 +89,31 @@ test "a block that fits is found behind a smaller one in the same bin" {
   expect heap.allocate(525) fails :no_room
   expect heap.allocate(524) == larger
 }
+
+const half_gib = 1 << 29
+
+test "a block is a misfit from one byte past what a binned header can describe" {
+  var heap = Heap.new(1 << 31, :chain)
+  _ = heap.allocate(half_gib - 1)
+  expect heap.misfits(:binned) == []
+  address = heap.allocate(half_gib)
+  expect heap.misfits(:binned) == [Misfit { address, length: half_gib, layout: :binned }]
+  expect heap.misfits(:chain) == []
+  heap.free(address)
+  expect heap.misfits(:binned) == []
+}
+
+test "each misfit is listed once, wherever it starts and however many zones it crosses" {
+  var heap = Heap.new(1 << 31, :chain)
+  _ = heap.allocate(each(0, half_gib - 36, half_gib - 20, half_gib - 4))
+  lengths = each([half_gib], [half_gib, half_gib], [3 * half_gib - 20])
+  var addresses = List<Int>()
+  for length in lengths { addresses.push(heap.allocate(length)) }
+  expect heap.misfits(:binned).map(misfit => misfit.address) == addresses
+}
+
+test "a misfit's message names the block and the limit" {
+  misfit = Misfit { address: 48, length: half_gib, layout: :binned }
+  expect "{misfit}"
+    == "the block at 48 holds 536870912 bytes, and a binned block holds at most 536870911 bytes"
+}

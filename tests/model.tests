@@ -1,7 +1,7 @@
 // Runs a heap beside a plain list of what's been allocated, and checks the rules of NOTES.md after
 // every call. The list knows nothing of headers or links, and works out its gaps from scratch.
 
-import heapshift { Heap, Layout }
+import heapshift { Heap, Layout, Misfit }
 import random
 
 data Allocation { address: Int, length: Size, seed: u8 }
@@ -32,7 +32,23 @@ fn Trial.gaps(self) -> List<Span> {
 // What an allocation holds at its start, and at its end. That's all of it, unless it's large.
 fn Allocation.pattern(self) -> List<u8> { List.filled(min(@length, 256), @seed) }
 
+fn can_describe(layout: Layout, length: Size) -> Bool {
+  length < if layout == :binned { 1 << 29 } else { 1 << 31 }
+}
+
+fn Trial.misfits(self, layout: Layout) -> List<Misfit> {
+  too_long = @allocations.filter(each => not can_describe(layout, each.length))
+  misfits = too_long.map(each => Misfit { address: each.address, length: each.length, layout })
+  misfits.sorted_by(misfit => misfit.address)
+}
+
 fn Trial.allocate(edit self, length: Size) {
+  layout = @heap.layout
+  if not can_describe(layout, length) {
+    expect @heap.allocate(length) fails :too_long(layout)
+    return
+  }
+
   has_room = @gaps().any(gap => gap.size >= size_of(length))
   if not has_room {
     expect @heap.allocate(length) fails :no_room
@@ -80,11 +96,13 @@ fn Trial.check_free_blocks(self) {
   }
 }
 
-type Call = allocate(u8) | free(u8) | free_address(u8)
+type Call = allocate(u8) | allocate_huge(u8) | free(u8) | free_address(u8)
 
 fn Trial.call(edit self, call: Call) {
   match call {
     :allocate(length) => @allocate(length)
+    // These lengths are just around the multiples of 256 MiB.
+    :allocate_huge(n) => @allocate(((Int(n) % 4 + 1) << 28) + Int(n) / 4 - 40)
     :free(pick) => if not @allocations.is_empty() {
       @free(@allocations[Int(pick) % @allocations.size].address)
     }
@@ -93,6 +111,7 @@ fn Trial.call(edit self, call: Call) {
 
   @check_live_blocks()
   @check_free_blocks()
+  for layout in Layout.all { expect @heap.misfits(layout) == @misfits(layout) }
 }
 
 test "the rules hold after any calls" (layout: Layout, calls: List<Call>) {
@@ -114,4 +133,13 @@ fn random_call(edit rng: random.Rng) -> Call {
 test "the rules hold through a long run" (layout: Layout, seed: u32) {
   var trial = Trial.new(1024, layout), rng = random.new(seed)
   for _ in 0..300 { trial.call(random_call(edit rng)) }
+}
+
+test "the rules hold in the largest heap, with huge blocks" (layout: Layout, seed: u32) {
+  var trial = Trial.new(1 << 31, layout), rng = random.new(seed)
+  for _ in 0..100 {
+    trial.call(
+      if rng.chance(0.25) { :allocate_huge(u8(rng.below(256))) } else { random_call(edit rng) }
+    )
+  }
 }
