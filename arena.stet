@@ -96,3 +96,8 @@ pub fn Arena.block_before(self, block: Size) -> Size {
   after_live = live + @header(live).size()
   if after_live == block { live } else { after_live }
 }
+
+// Whether the block before this one is free. Unlike a header's flag, this works in either layout.
+pub fn Arena.follows_free(self, block: Size) -> Bool {
+  block > first_block and @header(@block_before(block)).is_free()
+}

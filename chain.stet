@@ -20,6 +20,9 @@ pub fn Chain.push_first(edit self, edit arena: Arena, block: Size, size: Int) {
   @link_after(edit arena, nowhere, block, size)
 }
 
+// Takes the free block with the lowest address out of the list, and returns its size.
+pub fn Chain.pop_first(edit self, edit arena: Arena) -> Int { @unlink_after(edit arena, nowhere) }
+
 // Takes the next free block that's large enough, and leaves what isn't needed in the list.
 pub fn Chain.allocate(edit self, edit arena: Arena, length: Size) -> Size? {
   size = size_for(length)
@@ -32,7 +35,7 @@ pub fn Chain.allocate(edit self, edit arena: Arena, length: Size) -> Size? {
   block
 }
 
-// Frees a live block, and merges it with its free neighbors in the chain.
+// Frees a live block, and merges it with its free neighbors, which have to be in the chain too.
 pub fn Chain.free(edit self, edit arena: Arena, block: Size) {
   before = free_block_before(arena, block)
   var size = arena.header(block).size()

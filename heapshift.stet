@@ -3,10 +3,13 @@
 
 pub module
 
+part conversion
+
+import cost
 import ./arena { Arena, first_block }
 import ./bins { Bins }
 import ./chain { Chain }
-import ./header
+import ./header { Header }
 
 pub type Layout = header.Layout
 
@@ -19,7 +22,7 @@ pub type Address = Int
 // A block's size counts its header and its padding.
 pub data Block { address: Address, size: Size, layout: Layout, is_free: Bool }
 
-// `too_long` means that the layout couldn't describe such a block, however much room it had.
+// `too_long` means that the target layout couldn't describe such a block, however much room it had.
 pub type AllocateError = no_room | too_long(Layout)
 
 AllocateError is Shown {
@@ -48,25 +51,35 @@ Misfit is Shown {
 
 fn limit_text(layout: Layout) -> Text { "a {layout} block holds at most {layout.max_length} bytes" }
 
-pub type Heap { arena: Arena, chain: Chain, bins: Bins, pub readonly layout: Layout }
+pub type Heap {
+  arena: Arena,
+  chain: Chain,
+  bins: Bins,
+  // The layout that the heap is converting to, or that it's all in.
+  pub readonly target: Layout,
+  // Blocks below this address are binned, and the rest are in the chain.
+  pub readonly frontier: Size,
+}
 
 // An empty heap. Its size is rounded down to a multiple of 16, and 16 of those bytes are reserved.
 pub fn Heap.new(size: HeapSize, layout: Layout) -> Heap {
-  var heap = Heap { arena: Arena.new(size), chain: Chain.new(), bins: Bins.new(), layout }
-  room = heap.arena.end() - first_block
+  var memory = Arena.new(size), chained = Chain.new(), binned = Bins.new()
+  end = memory.end()
   match layout {
-    :chain => heap.chain.push_first(edit heap.arena, first_block, room)
-    :binned => heap.bins.insert(edit heap.arena, first_block, room)
+    :chain => chained.push_first(edit memory, first_block, end - first_block)
+    :binned => binned.insert(edit memory, first_block, end - first_block)
   }
 
-  heap
+  frontier = if layout == :binned { end } else { first_block }
+  Heap { arena: memory, chain: chained, bins: binned, target: layout, frontier }
 }
 
 // Returns the address of a new block of `length` bytes, which hold whatever was there before.
 pub fn Heap.allocate(edit self, length: Size) -> Address fails AllocateError {
   claim never allocates
 
-  if length > @layout.max_length { fail :too_long(@layout) }
+  // Even on the chain's side, a block has to suit the target, or a step would get stuck at it.
+  if length > @target.max_length { fail :too_long(@target) }
   block =
     @bins.allocate(edit @arena, length) else @chain.allocate(edit @arena, length) else fail :no_room
 
@@ -78,6 +91,7 @@ pub fn Heap.free(edit self, address: Address) fails NotLive {
   claim never allocates
 
   if not @is_live(address) { fail NotLive { address } }
+  @move_frontier_clear_of(address)
   match @arena.header(address).layout() {
     :chain => @chain.free(edit @arena, address)
     :binned => @bins.free(edit @arena, address)

@@ -117,3 +117,89 @@ test "a misfit's message names the block and the limit" {
   expect "{misfit}"
     == "the block at 48 holds 536870912 bytes, and a binned block holds at most 536870911 bytes"
 }
+
+// A heap of `count` live blocks, of which the first `binned` are below the frontier.
+fn heap_midway(count: Size, binned: Size, target: Layout) -> Heap {
+  var heap = full_heap(count, :chain)
+  heap.convert_to(:binned)
+  heap.step(binned)
+  heap.convert_to(target)
+  heap
+}
+
+test "each step converts as many blocks as its budget allows, in either direction" {
+  var heap = full_heap(6, :chain)
+  for address in [32, 48, 96] { heap.free(address) }
+  heap.convert_to(:binned)
+  expect heap.step(0) == 0 and heap.picture() == "C1 c2 C1 C1 c1"
+  expect heap.step(3) == 3 and heap.picture() == "B1 b2 B1 C1 c1"
+  expect heap.frontier == 80 and heap.unconverted_bytes() == 32
+
+  heap.convert_to(:chain)
+  expect heap.step(2) == 2 and heap.picture() == "B1 c2 C1 C1 c1"
+
+  heap.convert_to(:binned)
+  expect heap.step(9) == 4 and heap.picture() == "B1 b2 B1 B1 b1"
+  expect heap.step(9) == 0 and not heap.is_converting()
+}
+
+test "converting to the layout that a heap is already in does nothing" {
+  layout = each(Layout.all)
+  var heap = full_heap(2, layout)
+  heap.convert_to(layout)
+  expect not heap.is_converting() and heap.step(9) == 0
+}
+
+// Frees the second and the fourth of five blocks, and then the third.
+fn after_merge(binned: Size, target: Layout) -> Text {
+  var heap = heap_midway(5, binned, target)
+  for address in [32, 64, 48] { heap.free(address) }
+  heap.picture()
+}
+
+// A block that's merged across the frontier goes to the target's side.
+test after_merge {
+  2, :binned => "B1 b3 C1"
+  3, :binned => "B1 b3 C1"
+  2, :chain  => "B1 c3 C1"
+  3, :chain  => "B1 c3 C1"
+}
+
+test "a free at the frontier leaves it alone if there's nothing to merge" {
+  var heap = heap_midway(4, 2, each(Layout.all))
+  heap.free(each(32, 48))
+  expect heap.frontier == 48
+}
+
+test "both sides give out blocks midway" {
+  var heap = heap_midway(4, 2, each(Layout.all))
+  heap.free(16)
+  heap.free(64)
+  expect heap.allocate(1) == 16 and heap.allocate(1) == 64
+  expect heap.picture() == "B1 B1 C1 C1"
+}
+
+test "a conversion is refused until the block that it names is freed" {
+  var heap = Heap.new(1 << 30, :chain)
+  _ = heap.allocate(1)
+  address = heap.allocate(half_gib)
+  expect heap.convert_to(:binned) fails Misfit { address, length: half_gib, layout: :binned }
+  expect heap.target == :chain and heap.step(9) == 0
+
+  heap.free(address)
+  heap.convert_to(:binned)
+  expect heap.allocate(half_gib) fails :too_long(:binned)
+  expect heap.step(9) == 2 and not heap.is_converting()
+}
+
+test "a misfit that's allocated on the way back stops a second reversal" {
+  var heap = Heap.new(1 << 30, :binned)
+  _ = heap.allocate(1)
+  heap.convert_to(:chain)
+  expect heap.allocate(half_gib) fails :no_room  // The only free block is still binned.
+
+  heap.step(1)
+  address = heap.allocate(half_gib)
+  expect heap.convert_to(:binned) fails Misfit { address, .. }
+  expect heap.target == :chain and heap.is_converting()
+}

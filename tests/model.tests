@@ -43,7 +43,7 @@ fn Trial.misfits(self, layout: Layout) -> List<Misfit> {
 }
 
 fn Trial.allocate(edit self, length: Size) {
-  layout = @heap.layout
+  layout = @heap.target
   if not can_describe(layout, length) {
     expect @heap.allocate(length) fails :too_long(layout)
     return
