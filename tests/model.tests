@@ -7,9 +7,17 @@ import random
 data Allocation { address: Int, length: Size, seed: u8 }
 data Span { address: Int, size: Int }
 
-type Trial { heap: Heap, size: Int, allocations: List<Allocation> = [], next_seed: u8 = 1 }
+type Trial {
+  heap: Heap,
+  size: Int,
+  target: Layout,
+  allocations: List<Allocation> = [],
+  next_seed: u8 = 1,
+}
 
-fn Trial.new(size: Int, layout: Layout) -> Trial { Trial { heap: Heap.new(size, layout), size } }
+fn Trial.new(size: Int, layout: Layout) -> Trial {
+  Trial { heap: Heap.new(size, layout), size, target: layout }
+}
 
 fn size_of(length: Size) -> Int { (length + 4).round_up(16) }
 
@@ -36,6 +44,10 @@ fn can_describe(layout: Layout, length: Size) -> Bool {
   length < if layout == :binned { 1 << 29 } else { 1 << 31 }
 }
 
+fn Trial.layout_at(self, address: Int) -> Layout {
+  if address < @heap.frontier { :binned } else { :chain }
+}
+
 fn Trial.misfits(self, layout: Layout) -> List<Misfit> {
   too_long = @allocations.filter(each => not can_describe(layout, each.length))
   misfits = too_long.map(each => Misfit { address: each.address, length: each.length, layout })
@@ -43,13 +55,16 @@ fn Trial.misfits(self, layout: Layout) -> List<Misfit> {
 }
 
 fn Trial.allocate(edit self, length: Size) {
-  layout = @heap.target
+  layout = @target
   if not can_describe(layout, length) {
     expect @heap.allocate(length) fails :too_long(layout)
     return
   }
 
-  has_room = @gaps().any(gap => gap.size >= size_of(length))
+  has_room = @gaps().any(gap => {
+    gap.size >= size_of(length) and can_describe(@layout_at(gap.address), length)
+  })
+
   if not has_room {
     expect @heap.allocate(length) fails :no_room
     return
@@ -70,6 +85,31 @@ fn Trial.free(edit self, address: Int) {
   } else {
     expect @heap.free(address) fails heapshift.NotLive { address }
   }
+}
+
+fn Trial.convert_to(edit self, layout: Layout) {
+  before = @heap.blocks()
+  if @misfits(layout).first() is some(misfit) {
+    (address, length) = (misfit.address, misfit.length)
+    expect @heap.convert_to(layout) fails Misfit { address, length, layout }
+  } else {
+    @heap.convert_to(layout)
+    @target = layout
+  }
+
+  expect @heap.blocks() == before
+}
+
+fn Trial.unconverted(self) -> List<heapshift.Block> {
+  @heap.blocks().filter(block => block.layout != @target)
+}
+
+// The work is counted from the blocks themselves, so a step can't hide any by what it returns.
+fn Trial.step(edit self, budget: Size) {
+  before = @heap.blocks()
+  expected = min(budget, @unconverted().size)
+  expect @heap.step(budget) == expected
+  expect @heap.blocks().count(block => not before.has(block)) == expected
 }
 
 fn spans_of(blocks: [heapshift.Block]) -> List<Span> {
@@ -96,9 +136,25 @@ fn Trial.check_free_blocks(self) {
   }
 }
 
-type Call = allocate(u8) | allocate_huge(u8) | free(u8) | free_address(u8)
+fn Trial.check_frontier(self) {
+  unconverted = @unconverted()
+  expect @heap.target == @target
+  expect @heap.blocks().all(block => block.layout == @layout_at(block.address))
+  expect @heap.frontier == @size or @heap.blocks().any(block => block.address == @heap.frontier)
+  expect @heap.unconverted_bytes() == unconverted.sum(block => block.size)
+  expect @heap.is_converting() == not unconverted.is_empty()
+}
+
+type Call =
+  | allocate(u8)
+  | allocate_huge(u8)
+  | free(u8)
+  | free_address(u8)
+  | convert_to(Layout)
+  | step(u8)
 
 fn Trial.call(edit self, call: Call) {
+  unconverted_before = @heap.unconverted_bytes()
   match call {
     :allocate(length) => @allocate(length)
     // These lengths are just around the multiples of 256 MiB.
@@ -107,8 +163,12 @@ fn Trial.call(edit self, call: Call) {
       @free(@allocations[Int(pick) % @allocations.size].address)
     }
     :free_address(n) => @free(Int(n) * 8)
+    :convert_to(layout) => @convert_to(layout)
+    :step(budget) => @step(budget)
   }
 
+  if call is not :convert_to(_) { expect @heap.unconverted_bytes() <= unconverted_before }
+  @check_frontier()
   @check_live_blocks()
   @check_free_blocks()
   for layout in Layout.all { expect @heap.misfits(layout) == @misfits(layout) }
@@ -121,10 +181,12 @@ test "the rules hold after any calls" (layout: Layout, calls: List<Call>) {
 
 fn random_call(edit rng: random.Rng) -> Call {
   n = u8(rng.below(256))
-  match rng.below(10) {
+  match rng.below(13) {
     0..=3 => :allocate(n / 8)
     4 => :allocate(n)
     5..=8 => :free(n)
+    9 => :convert_to(if n < 128 { :binned } else { :chain })
+    10..=11 => :step(n % 5)
     else => :free_address(n)
   }
 }
@@ -141,5 +203,29 @@ test "the rules hold in the largest heap, with huge blocks" (layout: Layout, see
     trial.call(
       if rng.chance(0.25) { :allocate_huge(u8(rng.below(256))) } else { random_call(edit rng) }
     )
+  }
+}
+
+// Merges at the frontier have many cases, so this tries them all in a heap of five blocks: any of
+// them free, the frontier anywhere, either direction, and then any block freed.
+test "the rules hold for every free in a small heap" {
+  var trial = Trial.new(96, :chain)
+  for _ in 0..5 { trial.allocate(12) }
+  holes = each(0..32)
+  for index in 0..5 {
+    if ((holes >> index) & 1) == 1 { trial.free(16 + 16 * index) }
+  }
+
+  trial.convert_to(:binned)
+  trial.step(each(0..=5))
+  trial.convert_to(each(Layout.all))
+  for index in 0..trial.allocations.size {
+    var branch = copy trial
+    branch.call(:free(u8(index)))
+    branch.call(:step(5))
+    expect not branch.heap.is_converting()
+
+    // Freeing the rest follows every tag, flag and link that the merge left.
+    while not branch.allocations.is_empty() { branch.call(:free(255)) }
   }
 }
