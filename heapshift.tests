@@ -203,3 +203,9 @@ test "a misfit that's allocated on the way back stops a second reversal" {
   expect heap.convert_to(:binned) fails Misfit { address, .. }
   expect heap.target == :chain and heap.is_converting()
 }
+
+test "the other failures say what was wrong" {
+  expect "{AllocateError.no_room}" == "no free block is large enough"
+  expect "{AllocateError.too_long(:binned)}" == "a binned block holds at most 536870911 bytes"
+  expect "{NotLive { address: 17 }}" == "no live block has the address 17"
+}
