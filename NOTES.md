@@ -19,3 +19,15 @@
 6. If I keep stepping, the conversion ends, whatever is allocated or freed meanwhile. I can reverse
    it at any point, subject to rule 2.
 7. An address that isn't a live block's is refused, so a second free can't damage the heap.
+
+## Other rules
+- While the target is binned, a block that it couldn't describe is refused with `:too_long`, even if
+  the chain's side has room. So a conversion that has started can't get stuck.
+- On the way back to the chain, such a block can only come from the chain's side. It gets `:no_room`
+  until a large enough free block has been converted, and while it's live it stops a second reversal.
+- A free that merges across the frontier first converts up to two blocks toward the target. That's
+  part of the free, and no step's budget pays for it. It can finish a conversion.
+- An allocation tries the bins before the chain, whichever way the conversion is going.
+- A block can have a length of 0, and gets an address of its own. A budget of 0 does nothing.
+- A negative length or budget, or a heap size that's out of range, is the caller's bug, and panics.
+- A heap never grows. Its size is rounded down to a multiple of 16, and 16 bytes are reserved.
