@@ -60,8 +60,9 @@ A call in the chain may pass every free block. In the bins, only an allocation t
 bin to take from searches a list.
 
 ## What's proved
-- A step never reports more blocks than its budget, and stops short only if the conversion is over.
-  Its loops run at most 16 times for each unit of budget, plus once, however large the heap is.
+- A step always ends, makes exactly as many block conversions as it reports, and never more than its
+  budget. It stops short only if the conversion is over. That each takes constant time is only
+  measured.
 - `convert_to` is refused exactly when `misfits` lists a block, and then changes nothing. Otherwise
   it changes only the target. That `misfits` finds every such block is only tested.
 - A header gives back the length or size, the layout and the flags that it was made with.
@@ -72,7 +73,7 @@ The compiler also checks that `allocate`, `free` and `step` never call the syste
 ## What's only tested
 The rest of the rules in NOTES.md are tested and not proved: live blocks keep their place and their
 contents, every free byte is in exactly one layout's lists, free neighbors merge, a refusal names
-the right block, a step converts as many blocks as it reports, progress is never lost, and a bad
+the right block, each conversion changes just one block, progress is never lost, and a bad
 address is refused.
 
 tests/model.tests checks them against a plain list after every call, for generated calls and for

@@ -2,8 +2,6 @@
 // is. Level 0 has a bit for each number, and each later level has a bit for each word of the level
 // below that isn't zero.
 
-import arrays
-
 const depth = 5
 
 pub type Limit = Int where 0 <= it < 1 << (6 * depth)
@@ -12,7 +10,11 @@ pub type BitTree { levels: [List<u64>; depth] }
 
 // An empty set for the numbers from 0 to `limit`.
 pub fn BitTree.new(limit: Limit) -> BitTree {
-  levels = arrays.map([1, 2, 3, 4, 5], n => List.filled((limit >> (6 * n)) + 1, u64(0)))
+  var levels: [List<u64>; depth] = [[], [], [], [], []]
+  for level in 0..depth {
+    levels[level] = List.filled((limit >> (6 * (level + 1))) + 1, u64(0))
+  }
+
   BitTree { levels }
 }
 

@@ -20,7 +20,8 @@ pub fn Heap.convert_to(edit self, layout: Layout) fails Misfit {
 pub fn Heap.step(edit self, budget: Size) -> ignorable Size {
   claim result <= budget
   claim result == budget or not @is_converting()
-  claim cost.steps() <= 16 * budget + 1
+  claim Heap.convert_block.calls.size == result
+  claim terminates
   claim never allocates
 
   for done in 0..budget {

@@ -5,7 +5,6 @@ pub module
 
 part conversion
 
-import cost
 import ./arena { Arena, first_block }
 import ./bins { Bins }
 import ./chain { Chain }
