@@ -70,7 +70,10 @@ fn Trial.allocate(edit self, length: Size) {
     return
   }
 
+  frontier = @heap.frontier
   allocation = Allocation { address: @heap.allocate(length), length, seed: @next_seed }
+  expect @heap.frontier == frontier
+
   pattern = allocation.pattern()
   @heap.bytes(allocation.address)[..pattern.size].copy_from(pattern)
   @heap.bytes(allocation.address)[length - pattern.size..].copy_from(pattern)
@@ -78,13 +81,23 @@ fn Trial.allocate(edit self, length: Size) {
   @next_seed = @next_seed +% 1
 }
 
+fn Span.holds(self, address: Int) -> Bool { @address <= address < @address + @size }
+
+// No budget pays for what a free converts, so that's counted here, from the blocks themselves.
 fn Trial.free(edit self, address: Int) {
-  if @allocations.any(each => each.address == address) {
-    @heap.free(address)
-    @allocations.retain(each => each.address != address)
-  } else {
+  (before, frontier) = (@heap.blocks(), @heap.frontier)
+  if not @allocations.any(each => each.address == address) {
     expect @heap.free(address) fails heapshift.NotLive { address }
+    expect @heap.blocks() == before
+    return
   }
+
+  @heap.free(address)
+  @allocations.retain(each => each.address != address)
+  merged = @gaps().first_where(gap => gap.holds(address)) else panic("it left no gap")
+  converted = before.filter(block => block.layout != @layout_at(block.address))
+  expect converted.size <= 2 and converted.all(block => merged.holds(block.address))
+  expect converted.is_empty() != (merged.holds(frontier - 1) and merged.holds(frontier))
 }
 
 fn Trial.convert_to(edit self, layout: Layout) {
