@@ -5,68 +5,229 @@
 //     | 12 reserved bytes | header | contents | header | contents | … | end marker |
 //                                  ^ first_block                                   ^ end
 
+part proofs/arena
+
 import ./bit_tree { BitTree }
 import ./header { Header, granule, header_size, max_heap_size }
+import ./proofs/model { Blocks, Links, Model, set_if, shape_of }
 
 // Stands for no block in a link. The reserved bytes are here, so its own links can be written.
 pub const nowhere = 0
 
 pub const first_block = granule
 
+// How far a back link is into its block, and how far a tag is before the next block.
+const back_link_offset = 4
+const tag_offset = header_size + 4
+
 pub type HeapSize = Int where first_block + granule <= it <= max_heap_size
 
 // A block's owner can write bytes that look like a header, so the addresses of live blocks are also
 // kept in `live`, out of the owner's reach.
-pub type Arena { bytes: List<u8>, live: BitTree }
+pub type Arena { bytes: List<u8>, live: BitTree, pub readonly model: ProofOnly<Model> }
+  claim @bytes.size == @model.blocks.end and @live.capacity() > @bytes.size / granule
+  claim headers_agree(@bytes, @model.blocks, @model.flagged)
+  claim links_agree(@bytes, @model.blocks, @model.nexts, 0)
+  claim links_agree(@bytes, @model.blocks, @model.backs, back_link_offset)
+  claim tags_agree(@bytes, @model.blocks, @model.tagged)
+  claim every index: Int {
+    @live.is_member(index) == @model.blocks.is_live(index * granule)
+  }
+
+// What the live block at this address holds, or none if there's no such block.
+pub spec fn Arena.held(self, block: Int) -> [u8]? { contents_at(@bytes, @model.blocks, block) }
+
+// Every live block is where it was, and holds what it did. No block has become live either.
+pub spec fn Arena.holds_same(self, before: Arena) -> Bool {
+  every block: Int { @held(block) == before.held(block) }
+}
+
+pub spec fn Arena.holds_same_except(self, before: Arena, changed: Int) -> Bool {
+  every block: Int { block == changed or @held(block) == before.held(block) }
+}
+
+// All of the heap's own reads and writes go through these two, so that claims can count them.
+fn load(bytes: [u8], at: Int) -> u32 {
+  proved require 0 <= at <= bytes.size - 4 <= max_heap_size
+  claim result == word(bytes, at)
+
+  bytes.load_le32(at)
+}
+
+fn store(edit bytes: [u8], at: Int, value: u32) {
+  proved require 0 <= at <= bytes.size - 4 <= max_heap_size
+  claim word(bytes, at) == value and same_outside(old bytes, bytes, at, at + 4)
+  claim every other: Int {
+    if other + 4 <= at or at + 4 <= other { word(bytes, other) == word(old bytes, other) }
+  }
+
+  bytes.store_le32(at, value)
+  proof other_words_stay(old bytes, bytes, at, at + 4)
+}
 
 // The caller has to make a free block of everything from `first_block` to the end.
 pub fn Arena.new(size: HeapSize) -> Arena {
+  claim identical(result.model, Model { blocks: Blocks.new(size - size % granule) })
+
   end = size.round_down(granule)
-  var arena = Arena { bytes: List.filled(end, u8(0)), live: BitTree.new(end / granule) }
+  var bytes = List.filled(end, u8(0))
 
   // The end marker looks live, so that the last block never tries to merge with it.
-  arena.set_header(end, Header.chain_live(0))
-  arena
+  store(edit bytes, end - header_size, Header.chain_live(0).bits)
+  Arena {
+    bytes,
+    live: BitTree.new(end / granule),
+    model: proof_only(Model { blocks: Blocks.new(end) }),
+  }
 }
 
 // The address that a block after the last one would have.
-pub fn Arena.end(self) -> Size { @bytes.size }
+pub fn Arena.end(self) -> Size {
+  claim result == @model.blocks.end
+
+  @bytes.size
+}
 
 pub fn Arena.header(self, block: Int) -> Header {
-  Header.from_bits(@bytes.load_le32(block - header_size))
+  proved require @model.blocks.is_boundary(block)
+  claim shape_of(result) == @model.blocks.shape(block)
+  claim result.follows_free() == @model.flagged.has(block)
+
+  Header.from_bits(load(@bytes, block - header_size))
 }
 
+// Makes a free block, or changes a block without changing what it holds.
 pub fn Arena.set_header(edit self, block: Int, value: Header) {
-  @bytes.store_le32(block - header_size, value.bits)
+  spec before = old @model
+  proved require before.blocks.has_room(block, shape_of(value))
+  proved require value.is_free() != before.blocks.is_live(block)
+  proved require shape_of(value).length == before.blocks.shape(block).length
+  claim identical(@model, before.with_header(block, value))
+  claim @holds_same(old self)
+
+  store(edit @bytes, block - header_size, value.bits)
+  proof contents_stay(old @bytes, @bytes, before.blocks, block - header_size)
+  @model = proof_only(before.with_header(block, value))
 }
 
-pub fn Arena.contents(self, block: Int) -> edit [u8] {
-  @bytes[block..block + @header(block).length()]
+// Makes a live block, where there's no block.
+pub fn Arena.add_live(edit self, block: Size, value: Header) {
+  spec before = old @model
+  proved require before.blocks.has_room(block, shape_of(value))
+  proved require not value.is_free() and not before.blocks.has(block)
+  claim identical(@model, before.with_header(block, value))
+  claim @holds_same_except(old self, block)
+
+  store(edit @bytes, block - header_size, value.bits)
+  proof contents_stay(old @bytes, @bytes, before.blocks, block - header_size)
+  @live.add(block / granule)
+  @model = proof_only(before.with_header(block, value))
+}
+
+// Ends a live block's life. The caller has to make its bytes part of a free block.
+pub fn Arena.remove_live(edit self, block: Size) {
+  proved require @model.blocks.is_live(block)
+  claim identical(@model, (old @model).without(block))
+  claim @holds_same_except(old self, block)
+
+  @live.remove(block / granule)
+  @model = proof_only(@model.without(block))
+}
+
+// The same for a free block. It's only for the proofs, and does nothing at run time.
+pub fn Arena.remove_free(edit self, block: Int) {
+  proved require @model.blocks.is_free(block)
+  claim identical(@model, (old @model).without(block))
+  claim @holds_same(old self)
+
+  @model = proof_only(@model.without(block))
+}
+
+// Only a live binned block has this flag, so any other is left as it is.
+pub fn Arena.set_follows_free(edit self, block: Int, follows_free: Bool) {
+  spec before = old @model
+  spec is_flagged = follows_free and before.blocks.is_live_in(:binned, block)
+  proved require before.blocks.is_boundary(block)
+  claim identical(@model, Model { ..before, flagged: set_if(before.flagged, block, is_flagged) })
+  claim @holds_same(old self)
+
+  value = @header(block).with_follows_free(follows_free)
+  store(edit @bytes, block - header_size, value.bits)
+  proof contents_stay(old @bytes, @bytes, before.blocks, block - header_size)
+  @model = proof_only(Model { ..before, flagged: set_if(before.flagged, block, is_flagged) })
+}
+
+// Lends what the live block at this address holds, if there is one.
+pub fn Arena.contents(self, address: Int) -> edit [u8]? {
+  if @is_live(address) { @bytes[address..address + @header(address).length()] } else { none }
 }
 
 // In both layouts, a free block starts with a link to the next one in its list.
-pub fn Arena.next_link(self, block: Int) -> Size { Int(@bytes.load_le32(block)) }
+pub fn Arena.next_link(self, block: Int) -> Size {
+  proved require @model.nexts.of(block) >= 0
+  claim result == @model.nexts.of(block)
 
-pub fn Arena.set_next_link(edit self, block: Int, next: Int) { @bytes.store_le32(block, u32(next)) }
+  Int(load(@bytes, block))
+}
+
+pub fn Arena.set_next_link(edit self, block: Int, next: Int) {
+  proved require (block == nowhere or @model.blocks.is_free(block)) and 0 <= next <= max_heap_size
+  claim identical(@model, Model { ..old @model, nexts: (old @model).nexts.with_link(block, next) })
+  claim @holds_same(old self)
+
+  store(edit @bytes, block, u32(next))
+  proof contents_stay(old @bytes, @bytes, @model.blocks, block)
+  @model = proof_only(Model { ..@model, nexts: @model.nexts.with_link(block, next) })
+}
 
 // A free binned block also links to the one before it in its list.
-pub fn Arena.back_link(self, block: Int) -> Size { Int(@bytes.load_le32(block + 4)) }
+pub fn Arena.back_link(self, block: Int) -> Size {
+  proved require @model.backs.of(block) >= 0
+  claim result == @model.backs.of(block)
+
+  Int(load(@bytes, block + back_link_offset))
+}
 
 pub fn Arena.set_back_link(edit self, block: Int, back: Int) {
-  @bytes.store_le32(block + 4, u32(back))
+  proved require (block == nowhere or @model.blocks.is_free(block)) and 0 <= back <= max_heap_size
+  claim identical(@model, Model { ..old @model, backs: (old @model).backs.with_link(block, back) })
+  claim @holds_same(old self)
+
+  store(edit @bytes, block + back_link_offset, u32(back))
+  proof contents_stay(old @bytes, @bytes, @model.blocks, block + back_link_offset)
+  @model = proof_only(Model { ..@model, backs: @model.backs.with_link(block, back) })
 }
 
 // And its last 4 bytes are a tag that repeats its size, where the block after it can find that.
-pub fn Arena.tag_before(self, block: Int) -> Size { Int(@bytes.load_le32(block - header_size - 4)) }
+pub fn Arena.tag_before(self, block: Int) -> Size {
+  proved require any tagged: Int {
+    @model.tagged.has(tagged) and @model.blocks.after(tagged) == block
+  }
 
-pub fn Arena.set_tag_before(edit self, block: Int, size: Int) {
-  @bytes.store_le32(block - header_size - 4, u32(size))
+  claim @model.tagged.has(block - result) and @model.blocks.size(block - result) == result
+
+  Int(load(@bytes, block - tag_offset))
+}
+
+pub fn Arena.set_tag(edit self, block: Int, size: Int) {
+  proved require @model.blocks.is_free(block) and size == @model.blocks.size(block)
+  claim identical(@model, Model { ..old @model, tagged: (old @model).tagged.with_key(block) })
+  claim @holds_same(old self)
+
+  store(edit @bytes, block + size - tag_offset, u32(size))
+  proof contents_stay(old @bytes, @bytes, @model.blocks, block + size - tag_offset)
+  @model = proof_only(Model { ..@model, tagged: @model.tagged.with_key(block) })
 }
 
 // The blocks of the free list that starts with `first`.
 pub fn Arena.list_from(self, first: Int) -> List<Int> {
+  proved require @model.nexts.leads_on(first) and @model.nexts.never_dangle()
+  claim @model.nexts.is_list(first, result)
+
   var blocks = List<Int>(), block = first
   while block != nowhere {
+    invariant @model.nexts.leads_on(block) and @model.nexts.is_path(first, blocks, block)
+
     blocks.push(block)
     block = @next_link(block)
   }
@@ -76,14 +237,22 @@ pub fn Arena.list_from(self, first: Int) -> List<Int> {
 
 // Whether a live block has this address, which can be any number.
 pub fn Arena.is_live(self, address: Int) -> Bool {
+  claim result == @model.blocks.is_live(address)
+
   0 <= address < @end() and address % granule == 0 and @live.has(address / granule)
 }
 
-pub fn Arena.mark_live(edit self, block: Size) { @live.add(block / granule) }
-
-pub fn Arena.mark_free(edit self, block: Size) { @live.remove(block / granule) }
-
 pub fn Arena.live_block_before(self, address: Size) -> Size? {
+  proved require address % granule == 0 and address <= @model.blocks.end
+  claim if result is some(last) { @model.blocks.is_live(last) and last < address }
+  claim every block in 0..address {
+    if @model.blocks.is_live(block) { result is some(last) and block <= last }
+  }
+
+  prove every block: Int {
+    if @model.blocks.is_live(block) { @live.is_member(block / granule) }
+  }
+
   (try @live.last_before(address / granule)) * granule
 }
 
@@ -91,6 +260,8 @@ pub fn Arena.live_block_before(self, address: Size) -> Size? {
 // block after that. `block` may be the end.
 pub fn Arena.block_before(self, block: Size) -> Size {
   require block > first_block
+  proved require @model.blocks.is_settled() and @model.blocks.is_boundary(block)
+  claim @model.blocks.has(result) and @model.blocks.after(result) == block
 
   live = @live_block_before(block) else return first_block
   after_live = live + @header(live).size()
@@ -99,5 +270,8 @@ pub fn Arena.block_before(self, block: Size) -> Size {
 
 // Whether the block before this one is free. Unlike a header's flag, this works in either layout.
 pub fn Arena.follows_free(self, block: Size) -> Bool {
+  proved require @model.blocks.is_settled() and @model.blocks.is_boundary(block)
+  claim result == @model.blocks.follows_free(block)
+
   block > first_block and @header(@block_before(block)).is_free()
 }

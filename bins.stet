@@ -45,16 +45,17 @@ pub fn Bins.allocate(edit self, edit arena: Arena, length: Size) -> Size? {
   if spare > 0 {
     @insert(edit arena, block + size, spare)
   } else {
-    set_follows_free(edit arena, block + size, false)
+    arena.set_follows_free(block + size, false)
   }
 
-  arena.set_header(block, Header.binned_live(length, follows_free: false))
+  arena.add_live(block, Header.binned_live(length, follows_free: false))
   block
 }
 
 // Frees a live block, and merges it with its free neighbors, which have to be binned too.
 pub fn Bins.free(edit self, edit arena: Arena, block: Size) {
   freed = arena.header(block)
+  arena.remove_live(block)
   var start: Int = block, end = block + freed.size()
   if arena.header(end).is_free() { end += @remove(edit arena, end) }
   if freed.follows_free() {
@@ -72,8 +73,8 @@ pub fn Bins.insert(edit self, edit arena: Arena, block: Int, size: BlockSize) {
   arena.set_next_link(block, next)
   arena.set_back_link(block, nowhere)
   arena.set_back_link(next, block)
-  arena.set_tag_before(block + size, size)
-  set_follows_free(edit arena, block + size, true)
+  arena.set_tag(block, size)
+  arena.set_follows_free(block + size, true)
   @heads[bin] = u32(block)
   @occupied[bin >> 6] |= u64(1) << (bin & 63)
   @free_bytes += size
@@ -94,12 +95,9 @@ pub fn Bins.remove(edit self, edit arena: Arena, block: Int) -> Int {
     arena.set_next_link(back, next)
   }
 
+  arena.remove_free(block)
   @free_bytes -= size
   size
-}
-
-fn set_follows_free(edit arena: Arena, block: Int, follows_free: Bool) {
-  arena.set_header(block, arena.header(block).with_follows_free(follows_free))
 }
 
 // This takes constant time, unless every later bin is empty. Then the size's own bin is searched,

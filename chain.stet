@@ -31,7 +31,7 @@ pub fn Chain.allocate(edit self, edit arena: Arena, length: Size) -> Size? {
   spare = @unlink_after(edit arena, before) - size
   if spare > 0 { @link_after(edit arena, before, block + size, spare) }
   @rover = before
-  arena.set_header(block, Header.chain_live(length))
+  arena.add_live(block, Header.chain_live(length))
   block
 }
 
@@ -39,6 +39,7 @@ pub fn Chain.allocate(edit self, edit arena: Arena, length: Size) -> Size? {
 pub fn Chain.free(edit self, edit arena: Arena, block: Size) {
   before = free_block_before(arena, block)
   var size = arena.header(block).size()
+  arena.remove_live(block)
   if arena.next_link(before) == block + size { size += @unlink_after(edit arena, before) }
 
   if before != nowhere and before + arena.header(before).size() == block {
@@ -87,6 +88,7 @@ fn Chain.unlink_after(edit self, edit arena: Arena, before: Size) -> Int {
   block = arena.next_link(before)
   size = arena.header(block).size()
   arena.set_next_link(before, arena.next_link(block))
+  arena.remove_free(block)
   if @rover == block { @rover = before }
   @free_bytes -= size
   size

@@ -79,11 +79,7 @@ pub fn Heap.allocate(edit self, length: Size) -> Address fails AllocateError {
 
   // Even on the chain's side, a block has to suit the target, or a step would get stuck at it.
   if length > @target.max_length { fail :too_long(@target) }
-  block =
-    @bins.allocate(edit @arena, length) else @chain.allocate(edit @arena, length) else fail :no_room
-
-  @arena.mark_live(block)
-  block
+  @bins.allocate(edit @arena, length) else @chain.allocate(edit @arena, length) else fail :no_room
 }
 
 pub fn Heap.free(edit self, address: Address) fails NotLive {
@@ -95,16 +91,13 @@ pub fn Heap.free(edit self, address: Address) fails NotLive {
     :chain => @chain.free(edit @arena, address)
     :binned => @bins.free(edit @arena, address)
   }
-
-  @arena.mark_free(address)
 }
 
 pub fn Heap.is_live(self, address: Address) -> Bool { @arena.is_live(address) }
 
 // A live block's contents, exactly as long as was asked for, to read or to change in place.
 pub fn Heap.bytes(self, address: Address) -> edit [u8] fails NotLive {
-  if not @is_live(address) { fail NotLive { address } }
-  @arena.contents(address)
+  @arena.contents(address) else fail NotLive { address }
 }
 
 // The blocks that would stop a conversion to this layout, in order of address. It takes constant

@@ -1,0 +1,72 @@
+// How an arena's bytes have to agree with its model.
+
+part of arena
+
+// The 4 bytes at this offset.
+spec fn word(bytes: [u8], at: Int) -> u32 {
+  opaque
+
+  if 0 <= at <= bytes.size - 4 <= max_heap_size { bytes.load_le32(at) } else { 0 }
+}
+
+spec fn header_at(bytes: [u8], block: Int) -> Header {
+  Header.from_bits(word(bytes, block - header_size))
+}
+
+spec fn headers_agree(bytes: [u8], blocks: Blocks, flagged: SpecSet<Int>) -> Bool {
+  every block: Int {
+    if blocks.is_boundary(block) {
+      shape_of(header_at(bytes, block)) == blocks.shape(block)
+        and header_at(bytes, block).follows_free() == flagged.has(block)
+    }
+  }
+}
+
+// Each link is `offset` bytes into its block, and no live block has one.
+spec fn links_agree(bytes: [u8], blocks: Blocks, links: Links, offset: Int) -> Bool {
+  every block: Int {
+    if links.of(block) >= 0 {
+      (block == nowhere or blocks.is_free(block)) and word(bytes, block + offset) == links.of(block)
+    }
+  }
+}
+
+spec fn tags_agree(bytes: [u8], blocks: Blocks, tagged: SpecSet<Int>) -> Bool {
+  every block: Int {
+    if tagged.has(block) {
+      blocks.is_free(block) and word(bytes, blocks.after(block) - tag_offset) == blocks.size(block)
+    }
+  }
+}
+
+// What a live block holds, or none if there's no such block.
+spec fn contents_at(bytes: [u8], blocks: Blocks, block: Int) -> [u8]? {
+  opaque
+
+  if not blocks.is_live(block) or bytes.size != blocks.end { return none }
+  bytes[block..block + blocks.shape(block).length]
+}
+
+spec fn same_outside(before: [u8], after: [u8], start: Int, end: Int) -> Bool {
+  after.size == before.size
+    and every at in 0..before.size { start <= at < end or after[at] == before[at] }
+}
+
+proof fn other_words_stay(before: [u8], after: [u8], start: Int, end: Int) {
+  require same_outside(before, after, start, end)
+  claim every at: Int {
+    if at + 4 <= start or end <= at { word(after, at) == word(before, at) }
+  }
+}
+
+// A write that's outside every live block's contents leaves them all as they were.
+proof fn contents_stay(before: [u8], after: [u8], blocks: Blocks, at: Int) {
+  require same_outside(before, after, at, at + 4)
+  require every block: Int {
+    if blocks.is_live(block) { at + 4 <= block or block + blocks.shape(block).length <= at }
+  }
+
+  claim every block: Int {
+    contents_at(after, blocks, block) == contents_at(before, blocks, block)
+  }
+}

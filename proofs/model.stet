@@ -1,0 +1,173 @@
+// What a heap's memory means. None of this exists at run time. An Arena carries a Model, and claims
+// that its bytes agree with it, so the other modules' proofs never have to mention a byte.
+
+import ../arena { first_block, nowhere }
+import ../header { Header, Layout, granule, header_size, max_heap_size }
+
+// What a header says about its own block. A free block's length is 0.
+pub data Shape { size: Int, length: Int, layout: Layout, is_free: Bool }
+
+pub spec fn shape_of(header: Header) -> Shape {
+  opaque
+
+  claim result.is_free == header.is_free() and result.layout == header.layout()
+  claim result.size == header.size() and result.size % granule == 0
+  claim if result.is_free { result.length == 0 } else { result.length == header.length() }
+
+  is_free = header.is_free()
+  length = if is_free { 0 } else { header.length() }
+  Shape { size: header.size(), length, layout: header.layout(), is_free }
+}
+
+pub spec fn free_shape(layout: Layout, size: Int) -> Shape {
+  Shape { size, length: 0, layout, is_free: true }
+}
+
+// The blocks, by address. Partway through a call there may be holes between them.
+pub spec type Blocks { pub readonly end: Int, pub readonly shapes: SpecMap<Int, Shape> }
+  claim first_block < @end <= max_heap_size and @end % granule == 0
+  claim every block, shape in @shapes { can_hold(@end, block, shape) }
+  // No two blocks overlap.
+  claim every a, shape in @shapes {
+    every b, _ in @shapes { b <= a or a + shape.size <= b }
+  }
+
+pub spec fn Blocks.new(end: Int) -> Blocks {
+  require first_block < end <= max_heap_size and end % granule == 0
+
+  Blocks { end, shapes: SpecMap<Int, Shape>() }
+}
+
+// This shows the prover that the claims above can be met.
+pub spec fn smallest_blocks() -> Blocks { Blocks.new(first_block + granule) }
+
+pub spec fn Blocks.has(self, block: Int) -> Bool { @shapes.has(block) }
+
+// Where there's no block, this gives the shape of the end marker.
+pub spec fn Blocks.shape(self, block: Int) -> Shape {
+  @shapes.get(block) else Shape { size: granule, length: 0, layout: :chain, is_free: false }
+}
+
+pub spec fn Blocks.size(self, block: Int) -> Int { @shape(block).size }
+
+pub spec fn Blocks.after(self, block: Int) -> Int { block + @size(block) }
+
+pub spec fn Blocks.is_free(self, block: Int) -> Bool { @shape(block).is_free }
+
+pub spec fn Blocks.is_live(self, block: Int) -> Bool { @has(block) and not @is_free(block) }
+
+pub spec fn Blocks.is_free_in(self, layout: Layout, block: Int) -> Bool {
+  @is_free(block) and @shape(block).layout == layout
+}
+
+pub spec fn Blocks.is_live_in(self, layout: Layout, block: Int) -> Bool {
+  @is_live(block) and @shape(block).layout == layout
+}
+
+pub spec fn Blocks.is_boundary(self, address: Int) -> Bool { @has(address) or address == @end }
+
+// A block has to be aligned and inside the heap, and have room for its contents and a header.
+pub spec fn can_hold(end: Int, block: Int, shape: Shape) -> Bool {
+  block % granule == 0
+    and shape.size % granule == 0
+    and first_block <= block
+    and block + shape.size <= end
+    and 0 <= shape.length <= shape.size - header_size
+}
+
+// Whether a block of this shape would overlap no block, except one that it replaces.
+pub spec fn Blocks.has_room(self, block: Int, shape: Shape) -> Bool {
+  can_hold(@end, block, shape) and every other: Int {
+    if @has(other) and other != block { @after(other) <= block or block + shape.size <= other }
+  }
+}
+
+pub spec fn Blocks.with_block(self, block: Int, shape: Shape) -> Blocks {
+  require @has_room(block, shape)
+
+  Blocks { end: @end, shapes: @shapes.with_entry(block, shape) }
+}
+
+pub spec fn Blocks.without(self, block: Int) -> Blocks {
+  Blocks { end: @end, shapes: @shapes.without(block) }
+}
+
+// Between calls, blocks follow each other with no holes, and two free ones are never neighbors.
+pub spec fn Blocks.is_settled(self) -> Bool {
+  @has(first_block) and every block: Int {
+    if @has(block) {
+      @is_boundary(@after(block)) and not (@is_free(block) and @is_free(@after(block)))
+    }
+  }
+}
+
+pub spec fn Blocks.follows_free(self, address: Int) -> Bool {
+  any block: Int { @is_free(block) and @after(block) == address }
+}
+
+// The links that have been written in free blocks, by the block's address.
+pub spec data Links { targets: SpecMap<Int, Int> = SpecMap<Int, Int>() }
+
+// A link that hasn't been written is negative.
+pub spec fn Links.of(self, block: Int) -> Int { @targets.get(block) else -1 }
+
+pub spec fn Links.with_link(self, block: Int, target: Int) -> Links {
+  Links { targets: @targets.with_entry(block, target) }
+}
+
+pub spec fn Links.without(self, block: Int) -> Links { Links { targets: @targets.without(block) } }
+
+// Whether a list can end at this block, or go on from it.
+pub spec fn Links.leads_on(self, block: Int) -> Bool { block == nowhere or @of(block) >= 0 }
+
+pub spec fn Links.never_dangle(self) -> Bool {
+  every block: Int {
+    if @of(block) >= 0 { @leads_on(@of(block)) }
+  }
+}
+
+// Following the links from `first` visits just these blocks, and then gets to `end`.
+pub spec fn Links.is_path(self, first: Int, blocks: [Int], end: Int) -> Bool {
+  (blocks.first() else end) == first and every index, block in blocks {
+    block != nowhere and @of(block) == (blocks.get(index + 1) else end)
+  }
+}
+
+pub spec fn Links.is_list(self, first: Int, blocks: [Int]) -> Bool {
+  @is_path(first, blocks, nowhere)
+}
+
+pub spec data Model {
+  blocks: Blocks,
+  nexts: Links = Links {},
+  backs: Links = Links {},
+  // The free blocks that end in a tag with their size.
+  tagged: SpecSet<Int> = SpecSet<Int>(),
+  // The blocks whose header says that they follow a free one.
+  flagged: SpecSet<Int> = SpecSet<Int>(),
+}
+
+pub spec fn set_if(set: SpecSet<Int>, block: Int, is_member: Bool) -> SpecSet<Int> {
+  if is_member { set.with_key(block) } else { set.without(block) }
+}
+
+pub spec fn Model.without(self, block: Int) -> Model {
+  Model {
+    ..self,
+    blocks: @blocks.without(block),
+    nexts: @nexts.without(block),
+    backs: @backs.without(block),
+    tagged: @tagged.without(block),
+  }
+}
+
+pub spec fn Model.with_header(self, block: Int, header: Header) -> Model {
+  require @blocks.has_room(block, shape_of(header))
+
+  Model {
+    ..self,
+    blocks: @blocks.with_block(block, shape_of(header)),
+    tagged: @tagged.without(block),
+    flagged: set_if(@flagged, block, header.follows_free()),
+  }
+}
