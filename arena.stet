@@ -9,7 +9,7 @@ part proofs/arena
 
 import ./bit_tree { BitTree }
 import ./header { Header, granule, header_size, max_heap_size }
-import ./proofs/model { Blocks, Links, Model, set_if, shape_of }
+import ./proofs/model { Blocks, Links, Model, shape_of }
 
 // Stands for no block in a link. The reserved bytes are here, so its own links can be written.
 pub const nowhere = 0
@@ -148,13 +148,13 @@ pub fn Arena.set_follows_free(edit self, block: Int, follows_free: Bool) {
   spec before = old @model
   spec is_flagged = follows_free and before.blocks.is_live_in(:binned, block)
   proved require before.blocks.is_boundary(block)
-  claim identical(@model, Model { ..before, flagged: set_if(before.flagged, block, is_flagged) })
+  claim identical(@model, before.with_flag(block, is_flagged))
   claim @holds_same(old self)
 
   value = @header(block).with_follows_free(follows_free)
   store(edit @bytes, block - header_size, value.bits)
   proof contents_stay(old @bytes, @bytes, before.blocks, block - header_size)
-  @model = proof_only(Model { ..before, flagged: set_if(before.flagged, block, is_flagged) })
+  @model = proof_only(before.with_flag(block, is_flagged))
 }
 
 // Lends what the live block at this address holds, if there is one.
@@ -172,12 +172,12 @@ pub fn Arena.next_link(self, block: Int) -> Size {
 
 pub fn Arena.set_next_link(edit self, block: Int, next: Int) {
   proved require (block == nowhere or @model.blocks.is_free(block)) and 0 <= next <= max_heap_size
-  claim identical(@model, Model { ..old @model, nexts: (old @model).nexts.with_link(block, next) })
+  claim identical(@model, (old @model).with_next(block, next))
   claim @holds_same(old self)
 
   store(edit @bytes, block, u32(next))
   proof contents_stay(old @bytes, @bytes, @model.blocks, block)
-  @model = proof_only(Model { ..@model, nexts: @model.nexts.with_link(block, next) })
+  @model = proof_only(@model.with_next(block, next))
 }
 
 // A free binned block also links to the one before it in its list.
@@ -190,12 +190,12 @@ pub fn Arena.back_link(self, block: Int) -> Size {
 
 pub fn Arena.set_back_link(edit self, block: Int, back: Int) {
   proved require (block == nowhere or @model.blocks.is_free(block)) and 0 <= back <= max_heap_size
-  claim identical(@model, Model { ..old @model, backs: (old @model).backs.with_link(block, back) })
+  claim identical(@model, (old @model).with_back(block, back))
   claim @holds_same(old self)
 
   store(edit @bytes, block + back_link_offset, u32(back))
   proof contents_stay(old @bytes, @bytes, @model.blocks, block + back_link_offset)
-  @model = proof_only(Model { ..@model, backs: @model.backs.with_link(block, back) })
+  @model = proof_only(@model.with_back(block, back))
 }
 
 // And its last 4 bytes are a tag that repeats its size, where the block after it can find that.
@@ -211,12 +211,12 @@ pub fn Arena.tag_before(self, block: Int) -> Size {
 
 pub fn Arena.set_tag(edit self, block: Int, size: Int) {
   proved require @model.blocks.is_free(block) and size == @model.blocks.size(block)
-  claim identical(@model, Model { ..old @model, tagged: (old @model).tagged.with_key(block) })
+  claim identical(@model, (old @model).with_tag(block))
   claim @holds_same(old self)
 
   store(edit @bytes, block + size - tag_offset, u32(size))
   proof contents_stay(old @bytes, @bytes, @model.blocks, block + size - tag_offset)
-  @model = proof_only(Model { ..@model, tagged: @model.tagged.with_key(block) })
+  @model = proof_only(@model.with_tag(block))
 }
 
 // The blocks of the free list that starts with `first`.

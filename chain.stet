@@ -3,13 +3,24 @@
 //
 // The list is a ring through `nowhere`, whose own link leads to the first free block.
 
-import ./arena { Arena, nowhere }
+part proofs/chain
+
+import ./arena { Arena, first_block, nowhere }
 import ./header { Header, size_for }
+import ./proofs/changes { can_merge, has_fit, is_allocation, is_merge, needed }
+import ./proofs/model { Blocks, Model, free_shape, no_free_bytes, shape_of }
 
 // The next search starts after `rover`, so that it doesn't pass the same small blocks every time.
 pub type Chain { rover: Size = nowhere, pub readonly free_bytes: Int = 0 }
 
-pub fn Chain.new() -> Chain { Chain {} }
+pub fn Chain.new(edit arena: Arena) -> Chain {
+  proved require every block: Int { not arena.model.blocks.has(block) }
+  claim result.is_sound(arena.model) and identical(arena.model.blocks, old arena.model.blocks)
+
+  arena.set_next_link(nowhere, nowhere)
+  proof no_free_bytes(arena.model.blocks, :chain)
+  Chain {}
+}
 
 pub fn Chain.free_blocks(self, arena: Arena) -> List<Int> {
   arena.list_from(arena.next_link(nowhere))
@@ -17,33 +28,83 @@ pub fn Chain.free_blocks(self, arena: Arena) -> List<Int> {
 
 // Makes a free block that's at a lower address than any other in the chain.
 pub fn Chain.push_first(edit self, edit arena: Arena, block: Size, size: Int) {
+  spec was = old arena.model
+  proved require @is_sound(was) and not was.blocks.has(block)
+  proved require 0 < size <= was.blocks.end and was.blocks.has_room(block, free_shape(:chain, size))
+  proved require every other in 0..block { not was.blocks.is_free_in(:chain, other) }
+  claim identical(arena.model.blocks, was.blocks.with_block(block, free_shape(:chain, size)))
+  claim @is_sound(arena.model) and arena.model.keeps_binned(was) and arena.holds_same(old arena)
+
   @link_after(edit arena, nowhere, block, size)
 }
 
 // Takes the free block with the lowest address out of the list, and returns its size.
-pub fn Chain.pop_first(edit self, edit arena: Arena) -> Int { @unlink_after(edit arena, nowhere) }
+pub fn Chain.pop_first(edit self, edit arena: Arena) -> Int {
+  spec was = old arena.model
+  spec block = was.nexts.of(nowhere)
+  proved require @is_sound(was) and block != nowhere
+  claim result == was.blocks.size(block)
+    and identical(arena.model.blocks, was.blocks.without(block))
+  claim @is_sound(arena.model) and arena.model.keeps_binned(was) and arena.holds_same(old arena)
+
+  @unlink_after(edit arena, nowhere)
+}
 
 // Takes the next free block that's large enough, and leaves what isn't needed in the list.
 pub fn Chain.allocate(edit self, edit arena: Arena, length: Size) -> Size? {
+  spec was = old arena.model
+  proved require @is_sound(was)
+  claim (result is not none) == has_fit(was.blocks, :chain, needed(length))
+  claim if result is some(block) {
+    was.blocks.is_free_in(:chain, block)
+      and is_allocation(was.blocks, arena.model.blocks, block, length)
+      and arena.holds_same_except(old arena, block)
+  } else {
+    identical(self, old self) and identical(arena, old arena)
+  }
+
+  claim @is_sound(arena.model) and arena.model.keeps_binned(was)
+
   size = size_for(length)
   before = try @find_before_fit(arena, size)
   block = arena.next_link(before)
+  proof next_is_clear(was, before)
+  prove size <= was.blocks.size(block) <= was.blocks.end
   spare = @unlink_after(edit arena, before) - size
+  prove size == needed(length)
+  proof if spare > 0 { changes.rest_has_room(was.blocks, block, size) }
   if spare > 0 { @link_after(edit arena, before, block + size, spare) }
   @rover = before
+
+  spec split = arena.model
+  proof changes.allocating(was.blocks, split.blocks, block, shape_of(Header.chain_live(length)))
   arena.add_live(block, Header.chain_live(length))
+  proof chain_stays_sound(self, split, arena.model)
   block
 }
 
 // Frees a live block, and merges it with its free neighbors, which have to be in the chain too.
 pub fn Chain.free(edit self, edit arena: Arena, block: Size) {
+  spec was = old arena.model
+  proved require @is_sound(was) and was.blocks.is_settled() and is_chain_last(was.blocks)
+  proved require was.blocks.is_live_in(:chain, block) and can_merge(was.blocks, block)
+  claim is_merge(was.blocks, arena.model.blocks, block)
+  claim @is_sound(arena.model) and arena.model.keeps_binned(was)
+  claim arena.holds_same_except(old arena, block)
+
   before = free_block_before(arena, block)
   var size = arena.header(block).size()
   arena.remove_live(block)
+  proof chain_stays_sound(self, was, arena.model)
+  proof neighbors_in_list(was, before, block)
   if arena.next_link(before) == block + size { size += @unlink_after(edit arena, before) }
 
+  spec cleared = arena.model
+  prove block + size == changes.merged_end(was.blocks, block)
+  proof changes.merging(was.blocks, cleared.blocks, block)
   if before != nowhere and before + arena.header(before).size() == block {
     arena.set_header(before, Header.free(:chain, block + size - before))
+    proof growing(cleared, arena.model, before, block + size - before)
     @free_bytes += size
   } else {
     @link_after(edit arena, before, block, size)
@@ -52,8 +113,27 @@ pub fn Chain.free(edit self, edit arena: Arena, block: Size) {
 
 // Returns the list entry whose link leads to a block of at least this size.
 fn Chain.find_before_fit(self, arena: Arena, size: Int) -> Size? {
+  spec model = arena.model
+  proved require @is_sound(model)
+  claim if result is some(before) {
+    block = model.nexts.of(before)
+    is_entry(model.blocks, before) and block != nowhere and model.blocks.size(block) >= size
+  } else {
+    not has_fit(model.blocks, :chain, size)
+  }
+
   var before = @rover
   loop {
+    // It goes from the rover to the end of the list, and then from its start to the rover.
+    invariant is_entry(model.blocks, before)
+    invariant every block: Int {
+      if model.blocks.is_free_in(:chain, block) and model.blocks.size(block) >= size {
+        if before < @rover { before < block <= @rover } else { block <= @rover or before < block }
+      }
+    }
+
+    decreases @rover - before + if before < @rover { 0 } else { model.blocks.end }
+
     block = arena.next_link(before)
     if block != nowhere and arena.header(block).size() >= size { return before }
     if block == @rover { return none }
@@ -64,31 +144,60 @@ fn Chain.find_before_fit(self, arena: Arena, size: Int) -> Size? {
 // Returns the last list entry below a live block. Following the list is slow if many blocks are
 // free, and walking back through the heap is slow if few are, so this does both in step.
 fn free_block_before(arena: Arena, block: Size) -> Size {
+  spec model = arena.model
+  proved require is_chained(model) and model.blocks.is_settled() and is_chain_last(model.blocks)
+  proved require model.blocks.is_live(block)
+  claim goes_after(model, result, block)
+
   var entry: Size = nowhere, behind = block
   loop {
+    invariant is_entry(model.blocks, entry) and entry < block
+    invariant model.blocks.has(behind) and behind <= block
+    invariant every passed in behind..block { not model.blocks.is_free(passed) }
+    decreases behind
+
     next = arena.next_link(entry)
     if next == nowhere or next > block { return entry }
     entry = next
 
     // The list has an entry below the block, so this walk can't leave the chain.
     behind = arena.block_before(behind)
-    if arena.header(behind).is_free() { return behind }
+    if arena.header(behind).is_free() {
+      proof nearest_free_block(model, entry, behind, block)
+      return behind
+    }
   }
 }
 
 fn Chain.link_after(edit self, edit arena: Arena, before: Size, block: Size, size: Int) {
+  spec was = old arena.model
+  proved require @is_sound(was) and goes_after(was, before, block) and not was.blocks.has(block)
+  proved require 0 < size <= was.blocks.end and was.blocks.has_room(block, free_shape(:chain, size))
+  claim identical(arena.model.blocks, was.blocks.with_block(block, free_shape(:chain, size)))
+  claim @is_sound(arena.model) and arena.model.keeps_binned(was) and arena.holds_same(old arena)
+
   arena.set_header(block, Header.free(:chain, size))
   arena.set_next_link(block, arena.next_link(before))
   arena.set_next_link(before, block)
+  proof linking(was, arena.model, before, block, size)
   @free_bytes += size
 }
 
 // Takes the block after `before` out of the list, and returns its size.
 fn Chain.unlink_after(edit self, edit arena: Arena, before: Size) -> Int {
+  spec was = old arena.model
+  spec taken = was.nexts.of(before)
+  proved require @is_sound(was) and is_entry(was.blocks, before) and taken != nowhere
+  claim result == was.blocks.size(taken)
+    and identical(arena.model.blocks, was.blocks.without(taken))
+  claim arena.model.nexts.of(before) == was.nexts.of(taken)
+  claim @is_sound(arena.model) and arena.model.keeps_binned(was) and arena.holds_same(old arena)
+
   block = arena.next_link(before)
   size = arena.header(block).size()
   arena.set_next_link(before, arena.next_link(block))
   arena.remove_free(block)
+  proof unlinking(was, arena.model, before)
   if @rover == block { @rover = before }
   @free_bytes -= size
   size

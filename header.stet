@@ -60,6 +60,7 @@ pub fn Header.binned_live(length: Size, follows_free: Bool) -> Header {
 
 pub fn Header.free(layout: Layout, size: BlockSize) -> Header {
   claim result.is_free() and result.layout() == layout and result.size() == size
+  claim not result.follows_free()
 
   Header { bits: u32(size) | (if layout == :binned { binned_free_bit } else { 0 }) }
 }

@@ -62,7 +62,8 @@ pub type Heap {
 
 // An empty heap. Its size is rounded down to a multiple of 16, and 16 of those bytes are reserved.
 pub fn Heap.new(size: HeapSize, layout: Layout) -> Heap {
-  var memory = Arena.new(size), chained = Chain.new(), binned = Bins.new()
+  var memory = Arena.new(size)
+  var chained = Chain.new(edit memory), binned = Bins.new()
   end = memory.end()
   match layout {
     :chain => chained.push_first(edit memory, first_block, end - first_block)

@@ -73,6 +73,7 @@ pub spec fn can_hold(end: Int, block: Int, shape: Shape) -> Bool {
     and first_block <= block
     and block + shape.size <= end
     and 0 <= shape.length <= shape.size - header_size
+    and (shape.length == 0 or not shape.is_free)
 }
 
 // Whether a block of this shape would overlap no block, except one that it replaces.
@@ -84,12 +85,64 @@ pub spec fn Blocks.has_room(self, block: Int, shape: Shape) -> Bool {
 
 pub spec fn Blocks.with_block(self, block: Int, shape: Shape) -> Blocks {
   require @has_room(block, shape)
+  claim every layout: Layout {
+    result.free_bytes(layout)
+      == @free_bytes(layout) - @free_size(layout, block) + result.free_size(layout, block)
+  } by {
+    one_block_changes(self, result, layout, block, @end)
+  }
 
   Blocks { end: @end, shapes: @shapes.with_entry(block, shape) }
 }
 
 pub spec fn Blocks.without(self, block: Int) -> Blocks {
+  claim every layout: Layout {
+    result.free_bytes(layout) == @free_bytes(layout) - @free_size(layout, block)
+  } by {
+    one_block_changes(self, result, layout, block, @end)
+  }
+
   Blocks { end: @end, shapes: @shapes.without(block) }
+}
+
+pub spec fn Blocks.free_size(self, layout: Layout, block: Int) -> Int {
+  if @is_free_in(layout, block) { @size(block) } else { 0 }
+}
+
+// The total size of one layout's free blocks.
+pub spec fn Blocks.free_bytes(self, layout: Layout) -> Int {
+  opaque
+
+  claim 0 <= result <= max_heap_size * max_heap_size
+
+  @free_bytes_below(layout, @end)
+}
+
+spec fn Blocks.free_bytes_below(self, layout: Layout, limit: Int) -> Int {
+  claim 0 <= result <= max(limit, 0) * max_heap_size
+
+  if limit <= 0 {
+    0
+  } else {
+    @free_bytes_below(layout, limit - 1) + @free_size(layout, limit - 1)
+  }
+}
+
+pub proof fn no_free_bytes(blocks: Blocks, layout: Layout) {
+  require every block: Int { not blocks.is_free_in(layout, block) }
+  claim blocks.free_bytes(layout) == 0
+
+  prove every limit in 0..=blocks.end { blocks.free_bytes_below(layout, limit) == 0 }
+}
+
+proof fn one_block_changes(a: Blocks, b: Blocks, layout: Layout, block: Int, limit: Int) {
+  require every other: Int { other == block or a.shape(other) == b.shape(other) }
+
+  spec change = b.free_size(layout, block) - a.free_size(layout, block)
+  claim b.free_bytes_below(layout, limit)
+    == a.free_bytes_below(layout, limit) + if 0 <= block < limit { change } else { 0 }
+
+  if limit > 0 { one_block_changes(a, b, layout, block, limit - 1) }
 }
 
 // Between calls, blocks follow each other with no holes, and two free ones are never neighbors.
@@ -103,6 +156,15 @@ pub spec fn Blocks.is_settled(self) -> Bool {
 
 pub spec fn Blocks.follows_free(self, address: Int) -> Bool {
   any block: Int { @is_free(block) and @after(block) == address }
+}
+
+// The last block that starts before this address, or else `nowhere`.
+pub spec fn Blocks.before(self, address: Int) -> Int {
+  claim result == nowhere or (@has(result) and result < address)
+  claim every block in result + 1..address { not @has(block) }
+
+  if address <= first_block { return nowhere }
+  if address <= @end and @has(address - 1) { address - 1 } else { @before(address - 1) }
 }
 
 // The links that have been written in free blocks, by the block's address.
@@ -147,11 +209,20 @@ pub spec data Model {
   flagged: SpecSet<Int> = SpecSet<Int>(),
 }
 
-pub spec fn set_if(set: SpecSet<Int>, block: Int, is_member: Bool) -> SpecSet<Int> {
+spec fn set_if(set: SpecSet<Int>, block: Int, is_member: Bool) -> SpecSet<Int> {
   if is_member { set.with_key(block) } else { set.without(block) }
 }
 
+// Each way to change a model says which lists it can't have harmed.
+
 pub spec fn Model.without(self, block: Int) -> Model {
+  require @blocks.has(block)
+  claim every layout: Layout {
+    @blocks.is_free_in(layout, block) or result.keeps_lists(self, layout)
+  }
+
+  claim result.keeps_flags(self)
+
   Model {
     ..self,
     blocks: @blocks.without(block),
@@ -161,13 +232,97 @@ pub spec fn Model.without(self, block: Int) -> Model {
   }
 }
 
-pub spec fn Model.with_header(self, block: Int, header: Header) -> Model {
-  require @blocks.has_room(block, shape_of(header))
+pub spec fn Model.with_block(self, block: Int, shape: Shape, is_flagged: Bool) -> Model {
+  require @blocks.has_room(block, shape)
+  claim every layout: Layout {
+    @blocks.is_free_in(layout, block)
+      or result.blocks.is_free_in(layout, block)
+      or result.keeps_lists(self, layout)
+  }
+
+  claim result.blocks.is_live_in(:binned, block) or result.keeps_flags(self)
 
   Model {
     ..self,
-    blocks: @blocks.with_block(block, shape_of(header)),
+    blocks: @blocks.with_block(block, shape),
     tagged: @tagged.without(block),
-    flagged: set_if(@flagged, block, header.follows_free()),
+    flagged: set_if(@flagged, block, is_flagged),
   }
+}
+
+pub spec fn Model.with_header(self, block: Int, header: Header) -> Model {
+  require @blocks.has_room(block, shape_of(header))
+
+  @with_block(block, shape_of(header), header.follows_free())
+}
+
+pub spec fn Model.with_next(self, block: Int, next: Int) -> Model {
+  claim @blocks.is_free_in(:binned, block) or result.keeps_lists(self, :binned)
+  claim @blocks.is_free_in(:chain, block) or block == nowhere or result.keeps_lists(self, :chain)
+  claim result.keeps_flags(self)
+
+  Model { ..self, nexts: @nexts.with_link(block, next) }
+}
+
+pub spec fn Model.with_back(self, block: Int, back: Int) -> Model {
+  claim @blocks.is_free_in(:chain, block) or result.keeps_lists(self, :chain)
+
+  Model { ..self, backs: @backs.with_link(block, back) }
+}
+
+pub spec fn Model.with_tag(self, block: Int) -> Model {
+  claim @blocks.is_free_in(:chain, block) or result.keeps_lists(self, :chain)
+
+  Model { ..self, tagged: @tagged.with_key(block) }
+}
+
+pub spec fn Model.with_flag(self, block: Int, is_flagged: Bool) -> Model {
+  claim every layout: Layout { result.keeps_lists(self, layout) }
+
+  Model { ..self, flagged: set_if(@flagged, block, is_flagged) }
+}
+
+// One layout's free blocks are the same as before, and so are their links and tags.
+pub spec fn Model.keeps_lists(self, before: Model, layout: Layout) -> Bool {
+  opaque
+
+  @blocks.end == before.blocks.end
+    and @blocks.free_bytes(layout) == before.blocks.free_bytes(layout)
+    and (layout == :binned or @nexts.of(nowhere) == before.nexts.of(nowhere))
+    and every block: Int {
+      if @blocks.is_free_in(layout, block) or before.blocks.is_free_in(layout, block) {
+        @blocks.shape(block) == before.blocks.shape(block)
+          and @nexts.of(block) == before.nexts.of(block)
+          and @backs.of(block) == before.backs.of(block)
+          and @tagged.has(block) == before.tagged.has(block)
+      }
+    }
+}
+
+// There's no new live binned block, and each has the flag that it had.
+pub spec fn Model.keeps_flags(self, before: Model) -> Bool {
+  opaque
+
+  every block: Int {
+    if @blocks.is_live_in(:binned, block) {
+      before.blocks.is_live_in(:binned, block) and @flagged.has(block) == before.flagged.has(block)
+    }
+  }
+}
+
+// Nothing that the binned layout relies on has changed.
+pub spec fn Model.keeps_binned(self, before: Model) -> Bool {
+  @keeps_lists(before, :binned) and @keeps_flags(before)
+}
+
+pub proof fn lists_stay_kept(first: Model, second: Model, third: Model, layout: Layout) {
+  about second.keeps_lists(first, layout), third.keeps_lists(second, layout)
+  claim if second.keeps_lists(first, layout) and third.keeps_lists(second, layout) {
+    third.keeps_lists(first, layout)
+  }
+}
+
+pub proof fn flags_stay_kept(first: Model, second: Model, third: Model) {
+  about second.keeps_flags(first), third.keeps_flags(second)
+  claim if second.keeps_flags(first) and third.keeps_flags(second) { third.keeps_flags(first) }
 }
