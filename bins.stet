@@ -2,8 +2,12 @@
 // which of those aren't empty. Each free block ends in a tag, and the block after it has a flag
 // that says so, which lets a freed block merge with both neighbors in constant time.
 
+part proofs/bins
+
 import ./arena { Arena, nowhere }
-import ./header { BlockSize, Header, Layout, granule, size_for }
+import ./header { BlockSize, Header, Layout, granule, max_heap_size, size_for }
+import ./proofs/model { Blocks, Links, Model, free_shape, no_free_bytes }
+import ./proofs/changes { has_fit }
 
 // Each doubling of the size is split into this many bins. Below 512 bytes, a bin has just one size.
 const bins_per_doubling = 16
@@ -16,9 +20,19 @@ pub type Bins {
   heads: [u32; bin_count] = [0; bin_count],
   occupied: [u64; bitmap_words] = [0; bitmap_words],
   pub readonly free_bytes: Int = 0,
+  history: ProofOnly<History> = proof_only(History {}),
 }
+  claim every bin in 0..bin_count { is_occupied(@occupied, bin) == (@heads[bin] != nowhere) }
 
-pub fn Bins.new() -> Bins { Bins {} }
+pub fn Bins.new() -> Bins {
+  claim every model: Model {
+    if every block: Int { not model.blocks.is_free_in(:binned, block) } { result.is_sound(model) }
+  } by {
+    no_free_bytes(model.blocks, :binned)
+  }
+
+  Bins {}
+}
 
 // Like a float, a bin keeps the top five bits of the size, and how far they were shifted.
 fn bin_of(size: BlockSize) -> Bin {
@@ -67,8 +81,20 @@ pub fn Bins.free(edit self, edit arena: Arena, block: Size) {
 
 // Makes a free block of this size, at the front of its bin.
 pub fn Bins.insert(edit self, edit arena: Arena, block: Int, size: BlockSize) {
+  spec was = old arena.model
+  proved require @is_sound(was)
+    and was.blocks.is_boundary(block + size)
+    and not was.blocks.has(block)
+  proved require was.blocks.has_room(block, free_shape(:binned, size))
+  claim identical(arena.model.blocks, was.blocks.with_block(block, free_shape(:binned, size)))
+  claim arena.model.has_flags_of(was, block + size, true)
+  claim @is_sound(arena.model) and arena.model.keeps_lists(was, :chain)
+  claim arena.holds_same(old arena)
+
   bin = bin_of(size)
   next = Int(@heads[bin])
+  prove bin == bin_for(size)
+  proof head_of(was, @heads, @history, bin)
   arena.set_header(block, Header.free(:binned, size))
   arena.set_next_link(block, next)
   arena.set_back_link(block, nowhere)
@@ -78,11 +104,23 @@ pub fn Bins.insert(edit self, edit arena: Arena, block: Int, size: BlockSize) {
   @heads[bin] = u32(block)
   @occupied[bin >> 6] |= u64(1) << (bin & 63)
   @free_bytes += size
+  @history = proof_only(@history.with_newest(block))
+  proof marking(old @occupied, @occupied, bin)
+  proof inserting(was, arena.model, old self, @heads, u32(block))
 }
 
 // Takes a free block out of its bin, and returns its size. The flag of the block after it is left
 // for the caller to mend.
 pub fn Bins.remove(edit self, edit arena: Arena, block: Int) -> Int {
+  spec was = old arena.model
+  proved require @is_sound(was) and was.blocks.is_free_in(:binned, block)
+  claim result == was.blocks.size(block)
+    and identical(arena.model.blocks, was.blocks.without(block))
+  claim identical(arena.model.flagged, was.flagged)
+  claim @is_sound(arena.model) and arena.model.keeps_lists(was, :chain)
+  claim arena.holds_same(old arena)
+
+  proof links_of(was, @heads, @history, block)
   size = arena.header(block).size()
   next = arena.next_link(block)
   back = arena.back_link(block)
@@ -91,24 +129,52 @@ pub fn Bins.remove(edit self, edit arena: Arena, block: Int) -> Int {
     bin = bin_of(size)
     @heads[bin] = u32(next)
     @occupied[bin >> 6] &= ~(u64(next == nowhere) << (bin & 63))
+    prove bin == bin_for(size)
+    proof unmarking(old @occupied, @occupied, bin, next == nowhere)
   } else {
     arena.set_next_link(back, next)
   }
 
   arena.remove_free(block)
   @free_bytes -= size
+  proof removing(was, arena.model, old self, @heads, block)
   size
 }
 
 // This takes constant time, unless every later bin is empty. Then the size's own bin is searched,
 // since giving up would refuse a request that there's room for.
 fn Bins.find_fit(self, arena: Arena, size: BlockSize) -> Size? {
+  spec model = arena.model
+  proved require @is_sound(model)
+  claim if result is some(block) {
+    model.blocks.is_free_in(:binned, block) and model.blocks.size(block) >= size
+  } else {
+    not has_fit(model.blocks, :binned, size)
+  }
+
   bin = bin_of(size)
+  prove bin == bin_for(size)
+  proof head_of(model, @heads, @history, bin)
   var block: Size = Int(@heads[bin])
   if block != nowhere and arena.header(block).size() >= size { return block }
-  if @occupied_after(bin) is some(later) { return Int(@heads[later]) }
+  if @occupied_after(bin) is some(later) {
+    proof head_of(model, @heads, @history, later)
+    proof bins_are_in_order(size, model.blocks.size(@heads[later]))
+    return Int(@heads[later])
+  }
 
+  proof fits_are_listed(model, @heads, @history, size)
   while block != nowhere {
+    invariant block == nowhere or model.blocks.is_free_in(:binned, block)
+    invariant every fit: Int {
+      if model.blocks.is_free_in(:binned, fit) and model.blocks.size(fit) >= size {
+        reaches(model.nexts, @history, block, fit)
+      }
+    }
+
+    decreases if block == nowhere { 0 } else { 1 + @history.rank(block) }
+
+    proof links_of(model, @heads, @history, block)
     if arena.header(block).size() >= size { return block }
     block = arena.next_link(block)
   }
@@ -117,8 +183,18 @@ fn Bins.find_fit(self, arena: Arena, size: BlockSize) -> Size? {
 }
 
 fn Bins.occupied_after(self, bin: Bin) -> Bin? {
+  claim if result is some(later) {
+    bin < later and @heads[later] != nowhere
+  } else {
+    every later in bin + 1..bin_count { @heads[later] == nowhere }
+  }
+
   var wanted = ~u64(1) <<% (bin & 63)
   for word in bin >> 6..bitmap_words {
+    invariant wanted == wanted_in(word, bin)
+    invariant every later in bin + 1..word * 64 { not is_occupied(@occupied, later) }
+
+    proof scanning(@occupied, bin, word)
     found = @occupied[word] & wanted
     if found != 0 { return word * 64 + found.trailing_zeros() }
     wanted = u64.max_value()

@@ -265,13 +265,13 @@ pub spec fn Model.with_next(self, block: Int, next: Int) -> Model {
 }
 
 pub spec fn Model.with_back(self, block: Int, back: Int) -> Model {
-  claim @blocks.is_free_in(:chain, block) or result.keeps_lists(self, :chain)
+  claim result.keeps_lists(self, :chain)
 
   Model { ..self, backs: @backs.with_link(block, back) }
 }
 
 pub spec fn Model.with_tag(self, block: Int) -> Model {
-  claim @blocks.is_free_in(:chain, block) or result.keeps_lists(self, :chain)
+  claim result.keeps_lists(self, :chain)
 
   Model { ..self, tagged: @tagged.with_key(block) }
 }
@@ -293,8 +293,8 @@ pub spec fn Model.keeps_lists(self, before: Model, layout: Layout) -> Bool {
       if @blocks.is_free_in(layout, block) or before.blocks.is_free_in(layout, block) {
         @blocks.shape(block) == before.blocks.shape(block)
           and @nexts.of(block) == before.nexts.of(block)
-          and @backs.of(block) == before.backs.of(block)
-          and @tagged.has(block) == before.tagged.has(block)
+          and (layout == :chain or @backs.of(block) == before.backs.of(block))
+          and (layout == :chain or @tagged.has(block) == before.tagged.has(block))
       }
     }
 }
@@ -306,6 +306,15 @@ pub spec fn Model.keeps_flags(self, before: Model) -> Bool {
   every block: Int {
     if @blocks.is_live_in(:binned, block) {
       before.blocks.is_live_in(:binned, block) and @flagged.has(block) == before.flagged.has(block)
+    }
+  }
+}
+
+// One block's flag has been set to this, if it has a flag, and the others are as they were.
+pub spec fn Model.has_flags_of(self, before: Model, changed: Int, is_flagged: Bool) -> Bool {
+  every block: Int {
+    if @blocks.is_live_in(:binned, block) {
+      @flagged.has(block) == if block == changed { is_flagged } else { before.flagged.has(block) }
     }
   }
 }
