@@ -2,12 +2,12 @@
 // which of those aren't empty. Each free block ends in a tag, and the block after it has a flag
 // that says so, which lets a freed block merge with both neighbors in constant time.
 
-part proofs/bins
+part proofs/bins, proofs/flags
 
-import ./arena { Arena, nowhere }
+import ./arena { Arena, first_block, nowhere }
 import ./header { BlockSize, Header, Layout, granule, max_heap_size, size_for }
-import ./proofs/model { Blocks, Links, Model, free_shape, no_free_bytes }
-import ./proofs/changes { has_fit }
+import ./proofs/model { Blocks, Links, Model, free_shape, no_free_bytes, shape_of }
+import ./proofs/changes { can_merge, has_fit, is_allocation, is_merge, needed }
 
 // Each doubling of the size is split into this many bins. Below 512 bytes, a bin has just one size.
 const bins_per_doubling = 16
@@ -52,31 +52,73 @@ pub fn Bins.free_blocks(self, arena: Arena) -> List<Int> {
 
 // Takes a free block that's large enough, and puts what isn't needed back in a bin.
 pub fn Bins.allocate(edit self, edit arena: Arena, length: Size) -> Size? {
-  if length > Layout.binned.max_length { return none }
-  size = size_for(length)
-  block = try @find_fit(arena, size)
-  spare = @remove(edit arena, block) - size
-  if spare > 0 {
-    @insert(edit arena, block + size, spare)
+  spec was = old arena.model
+  proved require @is_sound(was) and are_flags_right(was) and was.blocks.is_settled()
+  claim (result is not none)
+    == (length <= Layout.binned.max_length and has_fit(was.blocks, :binned, needed(length)))
+  claim if result is some(block) {
+    was.blocks.is_free_in(:binned, block)
+      and is_allocation(was.blocks, arena.model.blocks, block, length)
+      and arena.holds_same_except(old arena, block)
+      and arena.model.keeps_lists(was, :chain)
   } else {
-    arena.set_follows_free(block + size, false)
+    identical(self, old self) and identical(arena, old arena)
   }
 
-  arena.add_live(block, Header.binned_live(length, follows_free: false))
+  claim @is_sound(arena.model) and are_flags_right(arena.model)
+
+  if length > Layout.binned.max_length { return none }
+  size = size_for(length)
+  prove size == needed(length)
+  block = try @find_fit(arena, size)
+  prove was.blocks.is_boundary(was.blocks.after(block))
+  spare = @remove(edit arena, block) - size
+  if spare > 0 {
+    proof changes.rest_has_room(was.blocks, block, size)
+    @insert(edit arena, block + size, spare)
+  } else {
+    spec removed = arena.model
+    arena.set_follows_free(block + size, false)
+    proof bins_stay_sound(self, removed, arena.model)
+  }
+
+  spec split = arena.model
+  prove split.has_flags_of(was, was.blocks.after(block), spare > 0)
+  live = Header.binned_live(length, follows_free: false)
+  proof changes.allocating(was.blocks, split.blocks, block, shape_of(live))
+  arena.add_live(block, live)
+  proof bins_stay_sound(self, split, arena.model)
+  proof flags_after_allocation(was, arena.model, block, length)
   block
 }
 
 // Frees a live block, and merges it with its free neighbors, which have to be binned too.
 pub fn Bins.free(edit self, edit arena: Arena, block: Size) {
+  spec was = old arena.model
+  proved require @is_sound(was) and are_flags_right(was) and was.blocks.is_settled()
+  proved require was.blocks.is_live_in(:binned, block) and can_merge(was.blocks, block)
+  claim is_merge(was.blocks, arena.model.blocks, block)
+  claim @is_sound(arena.model) and are_flags_right(arena.model)
+  claim arena.model.keeps_lists(was, :chain) and arena.holds_same_except(old arena, block)
+
+  proof flag_finds_neighbor(was, block)
+  prove was.blocks.is_boundary(was.blocks.after(block))
+  prove was.blocks.is_boundary(changes.merged_end(was.blocks, block))
   freed = arena.header(block)
   arena.remove_live(block)
+  proof bins_stay_sound(self, was, arena.model)
   var start: Int = block, end = block + freed.size()
   if arena.header(end).is_free() { end += @remove(edit arena, end) }
+  prove end == changes.merged_end(was.blocks, block)
   if freed.follows_free() {
+    proof links_of(arena.model, @heads, @history, changes.merged_start(was.blocks, block))
     start -= @remove(edit arena, block - arena.tag_before(block))
   }
 
+  prove start == changes.merged_start(was.blocks, block)
+  proof changes.merging(was.blocks, arena.model.blocks, block)
   @insert(edit arena, start, end - start)
+  proof flags_after_merge(was, arena.model, block)
 }
 
 // Makes a free block of this size, at the front of its bin.
