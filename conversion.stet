@@ -20,16 +20,60 @@ pub fn Heap.convert_to(edit self, layout: Layout) fails Misfit {
 pub fn Heap.step(edit self, budget: Size) -> ignorable Size {
   claim result <= budget
   claim result == budget or not @is_converting()
-  claim Heap.convert_block.calls.size == result
+  claim @converted_since(old self) == result and Heap.convert_block.calls.size == result
+  claim @unconverted_bytes() <= (old self).unconverted_bytes() - granule * result
+  claim @holds_same(old self) and @has_blocks_of(old self) and @target == old @target
   claim terminates
   claim never allocates
 
   for done in 0..budget {
+    invariant @converted_since(old self) == done and Heap.convert_block.calls.size == done
+    invariant @unconverted_bytes() <= (old self).unconverted_bytes() - granule * done
+    invariant @holds_same(old self) and @has_blocks_of(old self) and @target == old @target
+
     if not @is_converting() { return done }
+    spec last = self
     @convert_block()
+    proof one_more_converted(old self, last, self)
   }
 
   budget
+}
+
+// How many of an earlier heap's blocks the frontier has passed, on its way to the target. Those are
+// the ones whose layout has changed.
+pub spec fn Heap.converted_since(self, before: Heap) -> Int {
+  blocks = before.arena.model.blocks
+  passed = sides.count_below(blocks, @frontier) - sides.count_below(blocks, before.frontier)
+  if before.target == :binned { passed } else { -passed }
+}
+
+// No block has moved or been resized, whether it's live or free.
+pub spec fn Heap.has_blocks_of(self, before: Heap) -> Bool {
+  sides.same_places(before.arena.model.blocks, @arena.model.blocks)
+}
+
+// The frontier has passed exactly one block, toward the target.
+spec fn Heap.is_one_block_past(self, before: Heap) -> Bool {
+  blocks = before.arena.model.blocks
+  (low, high) = if @target == :binned {
+    (before.frontier, @frontier)
+  } else {
+    (@frontier, before.frontier)
+  }
+
+  @target == before.target
+    and @has_blocks_of(before)
+    and blocks.has(low)
+    and blocks.after(low) == high
+}
+
+proof fn one_more_converted(first: Heap, last: Heap, now: Heap) {
+  require last.has_blocks_of(first) and last.target == first.target and now.is_one_block_past(last)
+  claim now.converted_since(first) == last.converted_since(first) + 1
+  claim now.unconverted_bytes() <= last.unconverted_bytes() - granule
+
+  sides.passing_a_block(first.arena.model.blocks, min(last.frontier, now.frontier))
 }
 
 pub fn Heap.is_converting(self) -> Bool { @unconverted_bytes() > 0 }
@@ -45,15 +89,66 @@ pub fn Heap.unconverted_bytes(self) -> Int {
 // Moves the frontier out from between a live block and its free neighbors, so that one layout can
 // merge them all. It goes at most two blocks, and toward the target, so no progress is ever lost.
 fn Heap.move_frontier_clear_of(edit self, block: Size) {
-  while @is_converting() and @frontier_splits_merge(block) { @convert_block() }
+  spec was = old @arena.model.blocks
+  proved require was.is_live(block)
+  claim not sides.splits_merge(@arena.model.blocks, @frontier, block)
+  claim @converted_since(old self) == Heap.convert_block.calls.size
+  claim Heap.convert_block.calls.size <= 2
+  claim if not sides.splits_merge(was, old @frontier, block) { @frontier == old @frontier }
+  claim @unconverted_bytes() <= (old self).unconverted_bytes()
+  claim @holds_same(old self) and @has_blocks_of(old self) and @target == old @target
+
+  while @is_converting() and @frontier_splits_merge(block) {
+    spec done = Heap.convert_block.calls.size
+
+    invariant @converted_since(old self) == done and done <= 2
+    invariant @unconverted_bytes() <= (old self).unconverted_bytes()
+    invariant @holds_same(old self) and @has_blocks_of(old self) and @target == old @target
+    invariant @arena.model.blocks.is_live(block)
+    invariant if done == 0 {
+      @frontier == old @frontier
+    } else {
+      sides.splits_merge(was, old @frontier, block)
+    }
+
+    invariant done <= @passed_near(block)
+    decreases @unconverted_bytes()
+
+    spec last = self
+    @convert_block()
+    proof one_more_converted(old self, last, self)
+    proof one_more_near(last, self, block)
+  }
+}
+
+// How many of a block's two edges the frontier has gone beyond, toward the target.
+spec fn Heap.passed_near(self, block: Int) -> Int {
+  end = @arena.model.blocks.after(block)
+  if @target == :binned {
+    if @frontier > end { 2 } else if @frontier > block { 1 } else { 0 }
+  } else {
+    if @frontier < block { 2 } else if @frontier < end { 1 } else { 0 }
+  }
+}
+
+proof fn one_more_near(last: Heap, now: Heap, block: Int) {
+  require last.arena.model.blocks.is_live(block) and now.is_one_block_past(last)
+  require sides.splits_merge(last.arena.model.blocks, last.frontier, block)
+  claim now.arena.model.blocks.is_live(block) and now.passed_near(block) > last.passed_near(block)
 }
 
 fn Heap.frontier_splits_merge(self, block: Size) -> Bool {
+  proved require @arena.model.blocks.is_live(block)
+  claim result == sides.splits_merge(@arena.model.blocks, @frontier, block)
+
   if block == @frontier { return @arena.follows_free(block) }
   block + @arena.header(block).size() == @frontier and @arena.header(@frontier).is_free()
 }
 
 fn Heap.convert_block(edit self) {
+  proved require @is_converting()
+  claim @is_one_block_past(old self) and @holds_same(old self)
+
   match @target {
     :binned => @advance()
     :chain => @retreat()
@@ -62,26 +157,56 @@ fn Heap.convert_block(edit self) {
 
 // Converts the first block of the chain.
 fn Heap.advance(edit self) {
+  spec was = old @arena.model
+  proved require @target == :binned and @is_converting()
+  claim @is_one_block_past(old self) and @holds_same(old self)
+
   block = @frontier
   before = @arena.header(block)
+  proof sides.replacing(was.blocks, block, :binned)
+  prove was.blocks.is_boundary(was.blocks.after(block))
   if before.is_free() {
-    @bins.insert(edit @arena, block, @chain.pop_first(edit @arena))
+    proof first_in_list(was, block)
+    size = @chain.pop_first(edit @arena)
+    spec popped = @arena.model
+    proof bins_stay_sound(@bins, was, popped)
+    @bins.insert(edit @arena, block, size)
+    proof chain_stays_sound(@chain, popped, @arena.model)
+    proof sides.flags_after_conversion(was, @arena.model, block, :binned)
   } else {
     @arena.set_header(block, Header.binned_live(before.length(), @arena.follows_free(block)))
+    proof bins_stay_sound(@bins, was, @arena.model)
+    proof chain_stays_sound(@chain, was, @arena.model)
+    proof sides.flags_after_conversion(was, @arena.model, block, :binned)
   }
 
+  proof sides.converting(was.blocks, @arena.model.blocks, block, :binned)
   @frontier = block + before.size()
 }
 
 // Converts the last binned block.
 fn Heap.retreat(edit self) {
+  spec was = old @arena.model
+  proved require @target == :chain and @is_converting()
+  claim @is_one_block_past(old self) and @holds_same(old self)
+
   block = @arena.block_before(@frontier)
   before = @arena.header(block)
+  proof sides.replacing(was.blocks, block, :chain)
   if before.is_free() {
-    @chain.push_first(edit @arena, block, @bins.remove(edit @arena, block))
+    size = @bins.remove(edit @arena, block)
+    spec removed = @arena.model
+    proof chain_stays_sound(@chain, was, removed)
+    @chain.push_first(edit @arena, block, size)
+    proof bins_stay_sound(@bins, removed, @arena.model)
+    proof sides.flags_after_conversion(was, @arena.model, block, :chain)
   } else {
     @arena.set_header(block, Header.chain_live(before.length()))
+    proof bins_stay_sound(@bins, was, @arena.model)
+    proof chain_stays_sound(@chain, was, @arena.model)
+    proof sides.flags_after_conversion(was, @arena.model, block, :chain)
   }
 
+  proof sides.converting(was.blocks, @arena.model.blocks, block, :chain)
   @frontier = block
 }

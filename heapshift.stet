@@ -6,9 +6,10 @@ pub module
 part conversion
 
 import ./arena { Arena, first_block }
-import ./bins { Bins }
-import ./chain { Chain }
-import ./header { Header }
+import ./bins { Bins, are_flags_right, bins_stay_sound }
+import ./chain { Chain, chain_stays_sound, first_in_list }
+import ./header { Header, granule }
+import ./proofs/frontier as sides
 
 pub type Layout = header.Layout
 
@@ -58,6 +59,23 @@ pub type Heap {
   pub readonly target: Layout,
   // Blocks below this address are binned, and the rest are in the chain.
   pub readonly frontier: Size,
+}
+  // The blocks fill the heap, and no two free ones are neighbors.
+  claim @arena.model.blocks.is_settled()
+  claim sides.is_frontier(@arena.model.blocks, @frontier)
+  // Each layout's lists have its own free blocks, and no others.
+  claim @chain.is_sound(@arena.model)
+  claim @bins.is_sound(@arena.model)
+  claim are_flags_right(@arena.model)
+  // A conversion never comes to a block that it can't convert.
+  claim sides.can_describe_all(@target, @arena.model.blocks)
+
+// What the live block at this address holds, or none if there's no such block.
+pub spec fn Heap.held(self, address: Address) -> [u8]? { @arena.held(address) }
+
+// The same addresses are live as before, and each holds the same bytes.
+pub spec fn Heap.holds_same(self, before: Heap) -> Bool {
+  every address: Address { @held(address) == before.held(address) }
 }
 
 // An empty heap. Its size is rounded down to a multiple of 16, and 16 of those bytes are reserved.

@@ -8,6 +8,8 @@ spec fn is_entry(blocks: Blocks, address: Int) -> Bool {
 
 // Each entry links to the next free block of the chain, or to `nowhere` if it's the last.
 pub spec fn is_chained(model: Model) -> Bool {
+  opaque
+
   every entry: Int {
     if is_entry(model.blocks, entry) {
       next = model.nexts.of(entry)
@@ -45,6 +47,13 @@ pub spec fn is_chain_last(blocks: Blocks) -> Bool {
 pub proof fn chain_stays_sound(chain: Chain, before: Model, after: Model) {
   require chain.is_sound(before) and after.keeps_lists(before, :chain)
   claim chain.is_sound(after)
+}
+
+// The list starts at the chain's lowest free block.
+pub proof fn first_in_list(model: Model, block: Int) {
+  require is_chained(model) and model.blocks.is_free_in(:chain, block)
+  require every other in 0..block { not model.blocks.is_free_in(:chain, other) }
+  claim model.nexts.of(nowhere) == block
 }
 
 // An entry's next block is a free one, and the one after that is past its end.

@@ -147,6 +147,8 @@ proof fn one_block_changes(a: Blocks, b: Blocks, layout: Layout, block: Int, lim
 
 // Between calls, blocks follow each other with no holes, and two free ones are never neighbors.
 pub spec fn Blocks.is_settled(self) -> Bool {
+  opaque
+
   @has(first_block) and every block: Int {
     if @has(block) {
       @is_boundary(@after(block)) and not (@is_free(block) and @is_free(@after(block)))
