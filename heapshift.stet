@@ -6,9 +6,11 @@ pub module
 part conversion
 
 import ./arena { Arena, first_block }
-import ./bins { Bins, are_flags_right, bins_stay_sound }
+import ./bins { Bins, are_flags_right, bins_stay_sound, flags_stay_right }
 import ./chain { Chain, chain_stays_sound, first_in_list }
 import ./header { Header, granule }
+import ./proofs/calls
+import ./proofs/changes { needed }
 import ./proofs/frontier as sides
 
 pub type Layout = header.Layout
@@ -78,14 +80,35 @@ pub spec fn Heap.holds_same(self, before: Heap) -> Bool {
   every address: Address { @held(address) == before.held(address) }
 }
 
+pub spec fn Heap.holds_same_except(self, before: Heap, changed: Address) -> Bool {
+  every address: Address { address == changed or @held(address) == before.held(address) }
+}
+
+// A block of this length would fit at this address, without overlapping a live block.
+pub spec fn Heap.has_room_at(self, address: Address, length: Size) -> Bool {
+  calls.is_gap(@arena.model.blocks, address, needed(length))
+}
+
 // An empty heap. Its size is rounded down to a multiple of 16, and 16 of those bytes are reserved.
 pub fn Heap.new(size: HeapSize, layout: Layout) -> Heap {
+  claim every address: Address { result.held(address) is none }
+  claim result.target == layout and not result.is_converting()
+  claim result.free_bytes(layout) == size - size % granule - first_block
+
   var memory = Arena.new(size)
   var chained = Chain.new(edit memory), binned = Bins.new()
   end = memory.end()
+  spec empty = memory.model
+  prove binned.is_sound(empty)
   match layout {
     :chain => chained.push_first(edit memory, first_block, end - first_block)
     :binned => binned.insert(edit memory, first_block, end - first_block)
+  }
+
+  proof if layout == :chain {
+    bins_stay_sound(binned, empty, memory.model)
+  } else {
+    chain_stays_sound(chained, empty, memory.model)
   }
 
   frontier = if layout == :binned { end } else { first_block }
@@ -94,25 +117,85 @@ pub fn Heap.new(size: HeapSize, layout: Layout) -> Heap {
 
 // Returns the address of a new block of `length` bytes, which hold whatever was there before.
 pub fn Heap.allocate(edit self, length: Size) -> Address fails AllocateError {
+  claim if succeeds {
+    (old self).has_room_at(result, length)
+      and @held(result) is some(contents)
+      and contents.size == length
+      and @holds_same_except(old self, result)
+  }
+
+  claim if succeeds { (old self).held(result) is none } else { identical(self, old self) }
+  claim (fails :too_long(_)) == (length > old @target.max_length)
+
+  // It's only refused for lack of room if there's no gap on a side that could describe it.
+  claim if fails :no_room {
+    every address: Address {
+      if (old self).has_room_at(address, length) {
+        address < @frontier and length > Layout.binned.max_length
+      }
+    }
+  }
+
+  claim @frontier == old @frontier and @target == old @target
   claim never allocates
 
   // Even on the chain's side, a block has to suit the target, or a step would get stuck at it.
   if length > @target.max_length { fail :too_long(@target) }
-  @bins.allocate(edit @arena, length) else @chain.allocate(edit @arena, length) else fail :no_room
+
+  spec was = @arena.model
+  if @bins.allocate(edit @arena, length) is some(block) {
+    proof chain_stays_sound(@chain, was, @arena.model)
+    proof calls.after_allocation(was.blocks, @arena.model.blocks, @frontier, block, length)
+    return block
+  }
+
+  if @chain.allocate(edit @arena, length) is some(block) {
+    proof bins_stay_sound(@bins, was, @arena.model)
+    proof flags_stay_right(was, @arena.model)
+    proof calls.after_allocation(was.blocks, @arena.model.blocks, @frontier, block, length)
+    return block
+  }
+
+  proof calls.gaps_are_fits(was.blocks, @frontier, needed(length))
+  fail :no_room
 }
 
 pub fn Heap.free(edit self, address: Address) fails NotLive {
+  claim fails == ((old self).held(address) is none)
+  claim if fails { identical(self, old self) }
+  claim @held(address) is none and @holds_same_except(old self, address)
+
+  // No budget pays for what it converts, so that's at most two blocks, and never undoes any work.
+  claim 0 <= @converted_since(old self) <= 2 and Heap.convert_block.calls.size <= 2
+  claim @unconverted_bytes() <= (old self).unconverted_bytes() and @target == old @target
   claim never allocates
 
   if not @is_live(address) { fail NotLive { address } }
   @move_frontier_clear_of(address)
+
+  spec was = @arena.model
+  proof sides.neighbors_share_layout(was.blocks, @frontier, address)
   match @arena.header(address).layout() {
-    :chain => @chain.free(edit @arena, address)
-    :binned => @bins.free(edit @arena, address)
+    :chain => {
+      proof sides.chain_is_last(was.blocks, @frontier)
+      @chain.free(edit @arena, address)
+      proof bins_stay_sound(@bins, was, @arena.model)
+      proof flags_stay_right(was, @arena.model)
+    }
+    :binned => {
+      @bins.free(edit @arena, address)
+      proof chain_stays_sound(@chain, was, @arena.model)
+    }
   }
+
+  proof calls.after_merge(was.blocks, @arena.model.blocks, @frontier, address)
 }
 
-pub fn Heap.is_live(self, address: Address) -> Bool { @arena.is_live(address) }
+pub fn Heap.is_live(self, address: Address) -> Bool {
+  claim result == (@held(address) is not none)
+
+  @arena.is_live(address)
+}
 
 // A live block's contents, exactly as long as was asked for, to read or to change in place.
 pub fn Heap.bytes(self, address: Address) -> edit [u8] fails NotLive {

@@ -43,6 +43,9 @@ spec fn tags_agree(bytes: [u8], blocks: Blocks, tagged: SpecSet<Int>) -> Bool {
 spec fn contents_at(bytes: [u8], blocks: Blocks, block: Int) -> [u8]? {
   opaque
 
+  claim (result is not none) == (blocks.is_live(block) and bytes.size == blocks.end)
+  claim if result is some(contents) { contents.size == blocks.shape(block).length }
+
   if not blocks.is_live(block) or bytes.size != blocks.end { return none }
   bytes[block..block + blocks.shape(block).length]
 }

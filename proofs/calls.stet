@@ -1,0 +1,79 @@
+// Why allocating and freeing keep the heap's rules.
+
+import ../arena { first_block }
+import ../header { Layout }
+import ./changes {
+  can_merge, has_fit, is_allocation, is_merge, merged_end, merged_start, needed, no_holes,
+}
+import ./frontier { can_describe_all, is_frontier }
+import ./model { Blocks }
+
+// No live block has any of these bytes. This doesn't depend on how free blocks are recorded.
+pub spec fn is_gap(blocks: Blocks, start: Int, size: Int) -> Bool {
+  opaque
+
+  first_block <= start and start + size <= blocks.end and every block: Int {
+    if blocks.is_live(block) { blocks.after(block) <= start or start + size <= block }
+  }
+}
+
+// Since free neighbors merge, a gap is all in one free block.
+proof fn gap_is_a_fit(blocks: Blocks, frontier: Int, start: Int, size: Int) {
+  require blocks.is_settled() and is_frontier(blocks, frontier) and size > 0
+  claim if is_gap(blocks, start, size) {
+    has_fit(blocks, if start < frontier { :binned } else { :chain }, size)
+  }
+
+  if is_gap(blocks, start, size) {
+    block = blocks.before(start + 1)
+    no_holes(blocks, start + 1)
+    prove blocks.is_free(block) and start + size <= blocks.after(block)
+    prove blocks.is_free_in(if start < frontier { :binned } else { :chain }, block)
+  }
+}
+
+pub proof fn gaps_are_fits(blocks: Blocks, frontier: Int, size: Int) {
+  require blocks.is_settled() and is_frontier(blocks, frontier) and size > 0
+  claim every start: Int {
+    if is_gap(blocks, start, size) {
+      has_fit(blocks, if start < frontier { :binned } else { :chain }, size)
+    }
+  } by {
+    gap_is_a_fit(blocks, frontier, start, size)
+  }
+}
+
+pub proof fn after_allocation(was: Blocks, now: Blocks, frontier: Int, block: Int, length: Size) {
+  require was.is_settled() and is_frontier(was, frontier) and is_allocation(was, now, block, length)
+  claim now.is_settled() and is_frontier(now, frontier)
+  claim is_gap(was, block, needed(length)) and not was.is_live(block)
+  claim now.is_live(block) and now.shape(block).length == length
+  claim every layout: Layout {
+    if can_describe_all(layout, was) and length <= layout.max_length {
+      can_describe_all(layout, now)
+    }
+  }
+}
+
+pub proof fn after_merge(was: Blocks, now: Blocks, frontier: Int, block: Int) {
+  spec start = merged_start(was, block)
+  spec end = merged_end(was, block)
+
+  require was.is_settled() and is_frontier(was, frontier) and was.is_live(block)
+  require can_merge(was, block) and is_merge(was, now, block)
+
+  claim now.is_settled() and is_frontier(now, frontier) and not now.is_live(block)
+  claim every layout: Layout {
+    if can_describe_all(layout, was) { can_describe_all(layout, now) }
+  }
+
+  if block > first_block { no_holes(was, block) }
+  prove start <= block < end and was.has(start) and was.is_boundary(end) and not was.is_free(end)
+  prove not (start < frontier < end) and was.shape(start).layout == was.shape(block).layout
+  prove every other in start + 1..end { not now.has(other) }
+  prove every other: Int {
+    if was.has(other) and other < start {
+      was.after(other) <= start and not (was.is_free(other) and was.after(other) == start)
+    }
+  }
+}
