@@ -9,10 +9,27 @@ part of heapshift
 // constant time, and `step` does the work. It fails with the first of `misfits`, if there are any.
 pub fn Heap.convert_to(edit self, layout: Layout) fails Misfit {
   claim fails == not (old self).misfits(layout).is_empty()
+  claim fails == any address: Address { (old self).is_misfit(address, layout) }
+  claim if fails misfit {
+    (old self).has_misfit(misfit, layout)
+      and every address in 0..misfit.address { not (old self).is_misfit(address, layout) }
+  }
+
   claim identical(self, if fails { old self } else { Heap { ..old self, target: layout } })
 
   if @misfits(layout).first() is some(misfit) { fail misfit }
+  prove every address: Address { not @is_misfit(address, layout) }
+  proof all_can_be_described(self, layout)
   @target = layout
+}
+
+proof fn all_can_be_described(heap: Heap, layout: Layout) {
+  require every address: Address { not heap.is_misfit(address, layout) }
+  claim sides.can_describe_all(layout, heap.arena.model.blocks)
+
+  prove every block: Int {
+    if heap.arena.model.blocks.is_live(block) { heap.held(block) is not none }
+  }
 }
 
 // Converts up to `budget` blocks, and returns how many it converted. Each takes constant time,
