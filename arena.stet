@@ -221,12 +221,14 @@ pub fn Arena.set_tag(edit self, block: Int, size: Int) {
 
 // The blocks of the free list that starts with `first`.
 pub fn Arena.list_from(self, first: Int) -> List<Int> {
-  proved require @model.nexts.leads_on(first) and @model.nexts.never_dangle()
+  spec layout = @model.blocks.shape(first).layout
+  proved require first == nowhere or (@model.blocks.is_free(first) and @model.links_stay_in(layout))
   claim @model.nexts.is_list(first, result)
 
   var blocks = List<Int>(), block = first
   while block != nowhere {
-    invariant @model.nexts.leads_on(block) and @model.nexts.is_path(first, blocks, block)
+    invariant block == nowhere or (first != nowhere and @model.blocks.is_free_in(layout, block))
+    invariant @model.nexts.is_path(first, blocks, block)
 
     blocks.push(block)
     block = @next_link(block)

@@ -6,7 +6,7 @@ part proofs/bins, proofs/flags
 
 import ./arena { Arena, first_block, nowhere }
 import ./header { BlockSize, Header, Layout, granule, max_heap_size, size_for }
-import ./proofs/model { Blocks, Links, Model, free_shape, no_free_bytes, shape_of }
+import ./proofs/model { Blocks, Links, Model, free_shape, no_free_bytes, rest_of_list, shape_of }
 import ./proofs/changes { can_merge, has_fit, is_allocation, is_merge, needed }
 
 // Each doubling of the size is split into this many bins. Below 512 bytes, a bin has just one size.
@@ -47,7 +47,24 @@ pub proof fn later_bins_have_larger_blocks(a: BlockSize, b: BlockSize) {
 }
 
 pub fn Bins.free_blocks(self, arena: Arena) -> List<Int> {
-  @heads.flat_map(head => arena.list_from(head))
+  spec model = arena.model
+  proved require @is_sound(model)
+  claim model.blocks.are_free_blocks(:binned, result)
+
+  var blocks = List<Int>()
+  for bin in 0..bin_count {
+    invariant every block: Int {
+      is_done = model.blocks.is_free_in(:binned, block) and bin_for(model.blocks.size(block)) < bin
+      blocks.count_of(block) == if is_done { 1 } else { 0 }
+    }
+
+    proof head_of(model, @heads, @history, bin)
+    listed = arena.list_from(@heads[bin])
+    proof list_has_its_bin(model, @heads, @history, bin, listed)
+    blocks.append(listed)
+  }
+
+  blocks
 }
 
 // Takes a free block that's large enough, and puts what isn't needed back in a bin.

@@ -8,7 +8,7 @@ part proofs/chain
 import ./arena { Arena, first_block, nowhere }
 import ./header { Header, size_for }
 import ./proofs/changes { can_merge, has_fit, is_allocation, is_merge, needed }
-import ./proofs/model { Blocks, Model, free_shape, no_free_bytes, shape_of }
+import ./proofs/model { Blocks, Model, free_shape, no_free_bytes, rest_of_list, shape_of }
 
 // The next search starts after `rover`, so that it doesn't pass the same small blocks every time.
 pub type Chain { rover: Size = nowhere, pub readonly free_bytes: Int = 0 }
@@ -23,7 +23,13 @@ pub fn Chain.new(edit arena: Arena) -> Chain {
 }
 
 pub fn Chain.free_blocks(self, arena: Arena) -> List<Int> {
-  arena.list_from(arena.next_link(nowhere))
+  proved require @is_sound(arena.model)
+  claim arena.model.blocks.are_free_blocks(:chain, result)
+
+  first = arena.next_link(nowhere)
+  blocks = arena.list_from(first)
+  proof list_has_later_blocks(arena.model, first, blocks)
+  blocks
 }
 
 // Makes a free block that's at a lower address than any other in the chain.

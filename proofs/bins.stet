@@ -197,6 +197,55 @@ proof fn head_reaches(model: Model, heads: [u32; bin_count], history: History, b
   }
 }
 
+// Following a list visits each block that it reaches once, and stays in one bin.
+proof fn list_has_reached(
+  model: Model,
+  heads: [u32; bin_count],
+  history: History,
+  first: Int,
+  blocks: [Int],
+) {
+  require are_linked(model, heads, history) and model.nexts.is_list(first, blocks)
+  require first == nowhere or model.blocks.is_free_in(:binned, first)
+  decreases blocks.size
+  claim every block: Int {
+    if reaches(model.nexts, history, first, block) {
+      blocks.count_of(block) == 1
+        and history.rank(block) <= history.rank(first)
+        and is_in_bin(model.blocks, bin_for(model.blocks.size(first)), block)
+    } else {
+      blocks.count_of(block) == 0
+    }
+  }
+
+  rest_of_list(model.nexts, first, blocks)
+  if first != nowhere {
+    links_of(model, heads, history, first)
+    list_has_reached(model, heads, history, model.nexts.of(first), blocks[1..])
+  }
+}
+
+proof fn list_has_its_bin(
+  model: Model,
+  heads: [u32; bin_count],
+  history: History,
+  bin: Bin,
+  blocks: [Int],
+) {
+  require are_linked(model, heads, history) and model.nexts.is_list(heads[bin], blocks)
+  claim every block: Int {
+    blocks.count_of(block) == if is_in_bin(model.blocks, bin, block) { 1 } else { 0 }
+  }
+
+  head_of(model, heads, history, bin)
+  list_has_reached(model, heads, history, heads[bin], blocks)
+  prove every block: Int {
+    if is_in_bin(model.blocks, bin, block) { reaches(model.nexts, history, heads[bin], block) }
+  } by {
+    head_reaches(model, heads, history, block)
+  }
+}
+
 // A block that's large enough is in the list of the size's own bin, or else in a later bin.
 proof fn fits_are_listed(model: Model, heads: [u32; bin_count], history: History, size: BlockSize) {
   require are_linked(model, heads, history)

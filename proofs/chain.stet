@@ -123,3 +123,18 @@ proof fn neighbors_in_list(model: Model, before: Int, block: Int) {
 
   if block > first_block { changes.no_holes(blocks, block) }
 }
+
+// Following the list from one of its blocks visits that one and each later one, once.
+proof fn list_has_later_blocks(model: Model, first: Int, blocks: [Int]) {
+  require is_chained(model) and is_entry(model.blocks, first) and model.nexts.is_list(first, blocks)
+  decreases blocks.size
+  claim every block: Int {
+    is_later = model.blocks.is_free_in(:chain, block) and nowhere < first <= block
+    blocks.count_of(block) == if is_later { 1 } else { 0 }
+  }
+
+  rest_of_list(model.nexts, first, blocks)
+  if first != nowhere {
+    list_has_later_blocks(model, model.nexts.of(first), blocks[1..])
+  }
+}

@@ -109,6 +109,13 @@ pub spec fn Blocks.free_size(self, layout: Layout, block: Int) -> Int {
   if @is_free_in(layout, block) { @size(block) } else { 0 }
 }
 
+// This list has each of one layout's free blocks once, and nothing else.
+pub spec fn Blocks.are_free_blocks(self, layout: Layout, listed: [Int]) -> Bool {
+  every block: Int {
+    listed.count_of(block) == if @is_free_in(layout, block) { 1 } else { 0 }
+  }
+}
+
 // The total size of one layout's free blocks.
 pub spec fn Blocks.free_bytes(self, layout: Layout) -> Int {
   opaque
@@ -181,15 +188,6 @@ pub spec fn Links.with_link(self, block: Int, target: Int) -> Links {
 
 pub spec fn Links.without(self, block: Int) -> Links { Links { targets: @targets.without(block) } }
 
-// Whether a list can end at this block, or go on from it.
-pub spec fn Links.leads_on(self, block: Int) -> Bool { block == nowhere or @of(block) >= 0 }
-
-pub spec fn Links.never_dangle(self) -> Bool {
-  every block: Int {
-    if @of(block) >= 0 { @leads_on(@of(block)) }
-  }
-}
-
 // Following the links from `first` visits just these blocks, and then gets to `end`.
 pub spec fn Links.is_path(self, first: Int, blocks: [Int], end: Int) -> Bool {
   (blocks.first() else end) == first and every index, block in blocks {
@@ -199,6 +197,17 @@ pub spec fn Links.is_path(self, first: Int, blocks: [Int], end: Int) -> Bool {
 
 pub spec fn Links.is_list(self, first: Int, blocks: [Int]) -> Bool {
   @is_path(first, blocks, nowhere)
+}
+
+pub proof fn rest_of_list(nexts: Links, first: Int, blocks: [Int]) {
+  require nexts.is_list(first, blocks)
+  claim if first == nowhere {
+    blocks.size == 0
+  } else {
+    blocks.size > 0
+      and blocks == [first] + blocks[1..]
+      and nexts.is_list(nexts.of(first), blocks[1..])
+  }
 }
 
 pub spec data Model {
@@ -308,6 +317,15 @@ pub spec fn Model.keeps_flags(self, before: Model) -> Bool {
   every block: Int {
     if @blocks.is_live_in(:binned, block) {
       before.blocks.is_live_in(:binned, block) and @flagged.has(block) == before.flagged.has(block)
+    }
+  }
+}
+
+// The links of one layout's free blocks only lead to others of them.
+pub spec fn Model.links_stay_in(self, layout: Layout) -> Bool {
+  every block: Int {
+    if @blocks.is_free_in(layout, block) {
+      @nexts.of(block) == nowhere or @blocks.is_free_in(layout, @nexts.of(block))
     }
   }
 }
