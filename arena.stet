@@ -26,10 +26,7 @@ pub type HeapSize = Int where first_block + granule <= it <= max_heap_size
 // kept in `live`, out of the owner's reach.
 pub type Arena { bytes: List<u8>, live: BitTree, pub readonly model: ProofOnly<Model> }
   claim @bytes.size == @model.blocks.end and @live.capacity() > @bytes.size / granule
-  claim headers_agree(@bytes, @model.blocks, @model.flagged)
-  claim links_agree(@bytes, @model.blocks, @model.nexts, 0)
-  claim links_agree(@bytes, @model.blocks, @model.backs, back_link_offset)
-  claim tags_agree(@bytes, @model.blocks, @model.tagged)
+  claim agrees(@bytes, @model)
   claim every index: Int {
     @live.is_member(index) == @model.blocks.is_live(index * granule)
   }
@@ -56,10 +53,7 @@ fn load(bytes: [u8], at: Int) -> u32 {
 
 fn store(edit bytes: [u8], at: Int, value: u32) {
   proved require 0 <= at <= bytes.size - 4 <= max_heap_size
-  claim word(bytes, at) == value and same_outside(old bytes, bytes, at, at + 4)
-  claim every other: Int {
-    if other + 4 <= at or at + 4 <= other { word(bytes, other) == word(old bytes, other) }
-  }
+  claim is_write(old bytes, bytes, at, value) and same_outside(old bytes, bytes, at, at + 4)
 
   bytes.store_le32(at, value)
   proof other_words_stay(old bytes, bytes, at, at + 4)
@@ -107,6 +101,7 @@ pub fn Arena.set_header(edit self, block: Int, value: Header) {
 
   store(edit @bytes, block - header_size, value.bits)
   proof contents_stay(old @bytes, @bytes, before.blocks, block - header_size)
+  proof writing_a_header(old @bytes, @bytes, before, block, value)
   @model = proof_only(before.with_header(block, value))
 }
 
@@ -120,6 +115,7 @@ pub fn Arena.add_live(edit self, block: Size, value: Header) {
 
   store(edit @bytes, block - header_size, value.bits)
   proof contents_stay(old @bytes, @bytes, before.blocks, block - header_size)
+  proof writing_a_header(old @bytes, @bytes, before, block, value)
   @live.add(block / granule)
   @model = proof_only(before.with_header(block, value))
 }
@@ -154,12 +150,20 @@ pub fn Arena.set_follows_free(edit self, block: Int, follows_free: Bool) {
   value = @header(block).with_follows_free(follows_free)
   store(edit @bytes, block - header_size, value.bits)
   proof contents_stay(old @bytes, @bytes, before.blocks, block - header_size)
+  proof writing_a_flag(old @bytes, @bytes, before, block, value)
   @model = proof_only(before.with_flag(block, is_flagged))
 }
 
 // Lends what the live block at this address holds, if there is one.
 pub fn Arena.contents(self, address: Int) -> edit [u8]? {
-  if @is_live(address) { @bytes[address..address + @header(address).length()] } else { none }
+  if @is_live(address) { @bytes[address..address + @length_of(address)] } else { none }
+}
+
+fn Arena.length_of(self, block: Int) -> Size {
+  proved require @model.blocks.is_live(block)
+  claim result == lent_length(@model, block) and block + result <= @bytes.size
+
+  @header(block).length()
 }
 
 // In both layouts, a free block starts with a link to the next one in its list.

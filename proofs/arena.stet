@@ -39,6 +39,15 @@ spec fn tags_agree(bytes: [u8], blocks: Blocks, tagged: SpecSet<Int>) -> Bool {
   }
 }
 
+spec fn agrees(bytes: [u8], model: Model) -> Bool {
+  opaque
+
+  headers_agree(bytes, model.blocks, model.flagged)
+    and links_agree(bytes, model.blocks, model.nexts, 0)
+    and links_agree(bytes, model.blocks, model.backs, back_link_offset)
+    and tags_agree(bytes, model.blocks, model.tagged)
+}
+
 // What a live block holds, or none if there's no such block.
 spec fn contents_at(bytes: [u8], blocks: Blocks, block: Int) -> [u8]? {
   opaque
@@ -72,4 +81,61 @@ proof fn contents_stay(before: [u8], after: [u8], blocks: Blocks, at: Int) {
   claim every block: Int {
     contents_at(after, blocks, block) == contents_at(before, blocks, block)
   }
+}
+
+spec fn is_write(before: [u8], after: [u8], at: Int, value: u32) -> Bool {
+  word(after, at) == value and every other: Int {
+    if other + 4 <= at or at + 4 <= other { word(after, other) == word(before, other) }
+  }
+}
+
+// Headers, links and tags are at different offsets in a granule, so a write to one spares the rest.
+proof fn writing_a_header(before: [u8], after: [u8], model: Model, block: Int, value: Header) {
+  spec now = model.with_header(block, value)
+
+  require agrees(before, model) and is_write(before, after, block - header_size, value.bits)
+  require model.blocks.has_room(block, shape_of(value))
+  require value.is_free() or not model.blocks.is_free(block)
+
+  claim agrees(after, now)
+
+  prove headers_agree(after, now.blocks, now.flagged)
+  prove links_agree(after, now.blocks, now.nexts, 0)
+  prove links_agree(after, now.blocks, now.backs, back_link_offset)
+  prove tags_agree(after, now.blocks, now.tagged)
+}
+
+proof fn writing_a_flag(before: [u8], after: [u8], model: Model, block: Int, value: Header) {
+  spec now = model.with_flag(block, value.follows_free())
+
+  require agrees(before, model) and is_write(before, after, block - header_size, value.bits)
+  require model.blocks.is_boundary(block) and shape_of(value) == model.blocks.shape(block)
+
+  claim agrees(after, now)
+
+  prove headers_agree(after, now.blocks, now.flagged)
+  prove links_agree(after, now.blocks, now.nexts, 0)
+  prove links_agree(after, now.blocks, now.backs, back_link_offset)
+  prove tags_agree(after, now.blocks, now.tagged)
+}
+
+spec fn lent_length(model: Model, block: Int) -> Int {
+  opaque
+
+  model.blocks.shape(block).length
+}
+
+// Code that writes to a block has to show that the heap is still sound, even in another package.
+// The prover finds this lemma by itself, so that such code needs no proof steps.
+proof fn owners_writes_are_harmless(before: [u8], after: [u8], model: Model, block: Int) {
+  about agrees(before, model), agrees(after, model), lent_length(model, block)
+  spec end = block + lent_length(model, block)
+  claim if before.size == model.blocks.end
+      and agrees(before, model)
+      and model.blocks.is_live(block)
+      and same_outside(before, after, block, end) {
+    agrees(after, model)
+  }
+
+  if same_outside(before, after, block, end) { other_words_stay(before, after, block, end) }
 }

@@ -224,6 +224,8 @@ spec fn set_if(set: SpecSet<Int>, block: Int, is_member: Bool) -> SpecSet<Int> {
   if is_member { set.with_key(block) } else { set.without(block) }
 }
 
+spec fn is_offset(n: Int) -> Bool { 0 <= n <= max_heap_size }
+
 // Each way to change a model says which lists it can't have harmed.
 
 pub spec fn Model.without(self, block: Int) -> Model {
@@ -268,6 +270,7 @@ pub spec fn Model.with_header(self, block: Int, header: Header) -> Model {
 }
 
 pub spec fn Model.with_next(self, block: Int, next: Int) -> Model {
+  require is_offset(block) and is_offset(next)
   claim @blocks.is_free_in(:binned, block) or result.keeps_lists(self, :binned)
   claim @blocks.is_free_in(:chain, block) or block == nowhere or result.keeps_lists(self, :chain)
   claim result.keeps_flags(self)
@@ -276,18 +279,21 @@ pub spec fn Model.with_next(self, block: Int, next: Int) -> Model {
 }
 
 pub spec fn Model.with_back(self, block: Int, back: Int) -> Model {
+  require is_offset(block) and is_offset(back)
   claim result.keeps_lists(self, :chain)
 
   Model { ..self, backs: @backs.with_link(block, back) }
 }
 
 pub spec fn Model.with_tag(self, block: Int) -> Model {
+  require is_offset(block)
   claim result.keeps_lists(self, :chain)
 
   Model { ..self, tagged: @tagged.with_key(block) }
 }
 
 pub spec fn Model.with_flag(self, block: Int, is_flagged: Bool) -> Model {
+  require is_offset(block)
   claim every layout: Layout { result.keeps_lists(self, layout) }
 
   Model { ..self, flagged: set_if(@flagged, block, is_flagged) }
