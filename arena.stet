@@ -43,6 +43,14 @@ pub spec fn Arena.holds_same_except(self, before: Arena, changed: Int) -> Bool {
   every block: Int { block == changed or @held(block) == before.held(block) }
 }
 
+// A call has read and written at most this many words, and searched the index this often. Claims
+// put this inside `if succeeds`, so that a caller's proof only has to add up the totals.
+pub spec fn worked_at_most(reads: Int, writes: Int, searches: Int) -> Bool {
+  load.calls.size <= reads
+    and store.calls.size <= writes
+    and BitTree.last_before.calls.size <= searches
+}
+
 // All of the heap's own reads and writes go through these two, so that claims can count them.
 fn load(bytes: [u8], at: Int) -> u32 {
   proved require 0 <= at <= bytes.size - 4 <= max_heap_size
@@ -86,6 +94,7 @@ pub fn Arena.header(self, block: Int) -> Header {
   proved require @model.blocks.is_boundary(block)
   claim shape_of(result) == @model.blocks.shape(block)
   claim result.follows_free() == @model.flagged.has(block)
+  claim if succeeds { worked_at_most(reads: 1, writes: 0, searches: 0) }
 
   Header.from_bits(load(@bytes, block - header_size))
 }
@@ -98,6 +107,7 @@ pub fn Arena.set_header(edit self, block: Int, value: Header) {
   proved require shape_of(value).length == before.blocks.shape(block).length
   claim identical(@model, before.with_header(block, value))
   claim @holds_same(old self)
+  claim if succeeds { worked_at_most(reads: 0, writes: 1, searches: 0) }
 
   store(edit @bytes, block - header_size, value.bits)
   proof contents_stay(old @bytes, @bytes, before.blocks, block - header_size)
@@ -146,6 +156,7 @@ pub fn Arena.set_follows_free(edit self, block: Int, follows_free: Bool) {
   proved require before.blocks.is_boundary(block)
   claim identical(@model, before.with_flag(block, is_flagged))
   claim @holds_same(old self)
+  claim if succeeds { worked_at_most(reads: 1, writes: 1, searches: 0) }
 
   value = @header(block).with_follows_free(follows_free)
   store(edit @bytes, block - header_size, value.bits)
@@ -170,6 +181,7 @@ fn Arena.length_of(self, block: Int) -> Size {
 pub fn Arena.next_link(self, block: Int) -> Size {
   proved require @model.nexts.of(block) >= 0
   claim result == @model.nexts.of(block)
+  claim if succeeds { worked_at_most(reads: 1, writes: 0, searches: 0) }
 
   Int(load(@bytes, block))
 }
@@ -178,6 +190,7 @@ pub fn Arena.set_next_link(edit self, block: Int, next: Int) {
   proved require (block == nowhere or @model.blocks.is_free(block)) and 0 <= next <= max_heap_size
   claim identical(@model, (old @model).with_next(block, next))
   claim @holds_same(old self)
+  claim if succeeds { worked_at_most(reads: 0, writes: 1, searches: 0) }
 
   store(edit @bytes, block, u32(next))
   proof contents_stay(old @bytes, @bytes, @model.blocks, block)
@@ -188,6 +201,7 @@ pub fn Arena.set_next_link(edit self, block: Int, next: Int) {
 pub fn Arena.back_link(self, block: Int) -> Size {
   proved require @model.backs.of(block) >= 0
   claim result == @model.backs.of(block)
+  claim if succeeds { worked_at_most(reads: 1, writes: 0, searches: 0) }
 
   Int(load(@bytes, block + back_link_offset))
 }
@@ -196,6 +210,7 @@ pub fn Arena.set_back_link(edit self, block: Int, back: Int) {
   proved require (block == nowhere or @model.blocks.is_free(block)) and 0 <= back <= max_heap_size
   claim identical(@model, (old @model).with_back(block, back))
   claim @holds_same(old self)
+  claim if succeeds { worked_at_most(reads: 0, writes: 1, searches: 0) }
 
   store(edit @bytes, block + back_link_offset, u32(back))
   proof contents_stay(old @bytes, @bytes, @model.blocks, block + back_link_offset)
@@ -217,6 +232,7 @@ pub fn Arena.set_tag(edit self, block: Int, size: Int) {
   proved require @model.blocks.is_free(block) and size == @model.blocks.size(block)
   claim identical(@model, (old @model).with_tag(block))
   claim @holds_same(old self)
+  claim if succeeds { worked_at_most(reads: 0, writes: 1, searches: 0) }
 
   store(edit @bytes, block + size - tag_offset, u32(size))
   proof contents_stay(old @bytes, @bytes, @model.blocks, block + size - tag_offset)
@@ -268,6 +284,7 @@ pub fn Arena.block_before(self, block: Size) -> Size {
   require block > first_block
   proved require @model.blocks.is_settled() and @model.blocks.is_boundary(block)
   claim @model.blocks.has(result) and @model.blocks.after(result) == block
+  claim if succeeds { worked_at_most(reads: 1, writes: 0, searches: 1) }
 
   live = @live_block_before(block) else return first_block
   after_live = live + @header(live).size()
@@ -278,6 +295,7 @@ pub fn Arena.block_before(self, block: Size) -> Size {
 pub fn Arena.follows_free(self, block: Size) -> Bool {
   proved require @model.blocks.is_settled() and @model.blocks.is_boundary(block)
   claim result == @model.blocks.follows_free(block)
+  claim if succeeds { worked_at_most(reads: 2, writes: 0, searches: 1) }
 
   block > first_block and @header(@block_before(block)).is_free()
 }

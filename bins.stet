@@ -4,7 +4,7 @@
 
 part proofs/bins, proofs/flags
 
-import ./arena { Arena, first_block, nowhere }
+import ./arena { Arena, first_block, nowhere, worked_at_most }
 import ./header { BlockSize, Header, Layout, granule, max_heap_size, size_for }
 import ./proofs/model { Blocks, Links, Model, free_shape, no_free_bytes, rest_of_list, shape_of }
 import ./proofs/changes { can_merge, has_fit, is_allocation, is_merge, needed }
@@ -149,6 +149,7 @@ pub fn Bins.insert(edit self, edit arena: Arena, block: Int, size: BlockSize) {
   claim arena.model.has_flags_of(was, block + size, true)
   claim @is_sound(arena.model) and arena.model.keeps_lists(was, :chain)
   claim arena.holds_same(old arena)
+  claim if succeeds { worked_at_most(reads: 1, writes: 6, searches: 0) }
 
   bin = bin_of(size)
   next = Int(@heads[bin])
@@ -178,6 +179,7 @@ pub fn Bins.remove(edit self, edit arena: Arena, block: Int) -> Int {
   claim identical(arena.model.flagged, was.flagged)
   claim @is_sound(arena.model) and arena.model.keeps_lists(was, :chain)
   claim arena.holds_same(old arena)
+  claim if succeeds { worked_at_most(reads: 3, writes: 2, searches: 0) }
 
   proof links_of(was, @heads, @history, block)
   size = arena.header(block).size()

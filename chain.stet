@@ -5,7 +5,7 @@
 
 part proofs/chain
 
-import ./arena { Arena, first_block, nowhere }
+import ./arena { Arena, first_block, nowhere, worked_at_most }
 import ./header { Header, size_for }
 import ./proofs/changes { can_merge, has_fit, is_allocation, is_merge, needed }
 import ./proofs/model { Blocks, Model, free_shape, no_free_bytes, rest_of_list, shape_of }
@@ -40,6 +40,7 @@ pub fn Chain.push_first(edit self, edit arena: Arena, block: Size, size: Int) {
   proved require every other in 0..block { not was.blocks.is_free_in(:chain, other) }
   claim identical(arena.model.blocks, was.blocks.with_block(block, free_shape(:chain, size)))
   claim @is_sound(arena.model) and arena.model.keeps_binned(was) and arena.holds_same(old arena)
+  claim if succeeds { worked_at_most(reads: 1, writes: 3, searches: 0) }
 
   @link_after(edit arena, nowhere, block, size)
 }
@@ -52,6 +53,7 @@ pub fn Chain.pop_first(edit self, edit arena: Arena) -> Int {
   claim result == was.blocks.size(block)
     and identical(arena.model.blocks, was.blocks.without(block))
   claim @is_sound(arena.model) and arena.model.keeps_binned(was) and arena.holds_same(old arena)
+  claim if succeeds { worked_at_most(reads: 3, writes: 1, searches: 0) }
 
   @unlink_after(edit arena, nowhere)
 }
@@ -181,6 +183,7 @@ fn Chain.link_after(edit self, edit arena: Arena, before: Size, block: Size, siz
   proved require 0 < size <= was.blocks.end and was.blocks.has_room(block, free_shape(:chain, size))
   claim identical(arena.model.blocks, was.blocks.with_block(block, free_shape(:chain, size)))
   claim @is_sound(arena.model) and arena.model.keeps_binned(was) and arena.holds_same(old arena)
+  claim if succeeds { worked_at_most(reads: 1, writes: 3, searches: 0) }
 
   arena.set_header(block, Header.free(:chain, size))
   arena.set_next_link(block, arena.next_link(before))
@@ -198,6 +201,7 @@ fn Chain.unlink_after(edit self, edit arena: Arena, before: Size) -> Int {
     and identical(arena.model.blocks, was.blocks.without(taken))
   claim arena.model.nexts.of(before) == was.nexts.of(taken)
   claim @is_sound(arena.model) and arena.model.keeps_binned(was) and arena.holds_same(old arena)
+  claim if succeeds { worked_at_most(reads: 3, writes: 1, searches: 0) }
 
   block = arena.next_link(before)
   size = arena.header(block).size()

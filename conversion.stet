@@ -40,11 +40,13 @@ pub fn Heap.step(edit self, budget: Size) -> ignorable Size {
   claim @converted_since(old self) == result and Heap.convert_block.calls.size == result
   claim @unconverted_bytes() <= (old self).unconverted_bytes() - granule * result
   claim @holds_same(old self) and @has_blocks_of(old self) and @target == old @target
+  claim if succeeds { did_work_of(result) }
   claim terminates
   claim never allocates
 
   for done in 0..budget {
     invariant @converted_since(old self) == done and Heap.convert_block.calls.size == done
+    invariant did_work_of(done)
     invariant @unconverted_bytes() <= (old self).unconverted_bytes() - granule * done
     invariant @holds_same(old self) and @has_blocks_of(old self) and @target == old @target
 
@@ -55,6 +57,12 @@ pub fn Heap.step(edit self, budget: Size) -> ignorable Size {
   }
 
   budget
+}
+
+// For each block, it has read at most 6 words of the heap, written at most 7, and searched the
+// index of live blocks at most once. So it can't have walked a list, or gone through a block.
+spec fn did_work_of(blocks: Int) -> Bool {
+  arena.worked_at_most(reads: 6 * blocks, writes: 7 * blocks, searches: blocks)
 }
 
 // How many of an earlier heap's blocks the frontier has passed, on its way to the target. Those are
@@ -165,6 +173,7 @@ fn Heap.frontier_splits_merge(self, block: Size) -> Bool {
 fn Heap.convert_block(edit self) {
   proved require @is_converting()
   claim @is_one_block_past(old self) and @holds_same(old self)
+  claim if succeeds { did_work_of(1) }
 
   match @target {
     :binned => @advance()
@@ -177,6 +186,7 @@ fn Heap.advance(edit self) {
   spec was = old @arena.model
   proved require @target == :binned and @is_converting()
   claim @is_one_block_past(old self) and @holds_same(old self)
+  claim if succeeds { did_work_of(1) }
 
   block = @frontier
   before = @arena.header(block)
@@ -206,6 +216,7 @@ fn Heap.retreat(edit self) {
   spec was = old @arena.model
   proved require @target == :chain and @is_converting()
   claim @is_one_block_past(old self) and @holds_same(old self)
+  claim if succeeds { did_work_of(1) }
 
   block = @arena.block_before(@frontier)
   before = @arena.header(block)
