@@ -70,6 +70,7 @@ fn store(edit bytes: [u8], at: Int, value: u32) {
 // The caller has to make a free block of everything from `first_block` to the end.
 pub fn Arena.new(size: HeapSize) -> Arena {
   claim identical(result.model, Model { blocks: Blocks.new(size - size % granule) })
+  claim never panics
 
   end = size.round_down(granule)
   var bytes = List.filled(end, u8(0))
@@ -95,6 +96,7 @@ pub fn Arena.header(self, block: Int) -> Header {
   claim shape_of(result) == @model.blocks.shape(block)
   claim result.follows_free() == @model.flagged.has(block)
   claim if succeeds { worked_at_most(reads: 1, writes: 0, searches: 0) }
+  claim never panics
 
   Header.from_bits(load(@bytes, block - header_size))
 }
@@ -108,6 +110,7 @@ pub fn Arena.set_header(edit self, block: Int, value: Header) {
   claim identical(@model, before.with_header(block, value))
   claim @holds_same(old self)
   claim if succeeds { worked_at_most(reads: 0, writes: 1, searches: 0) }
+  claim never panics
 
   store(edit @bytes, block - header_size, value.bits)
   proof contents_stay(old @bytes, @bytes, before.blocks, block - header_size)
@@ -122,6 +125,7 @@ pub fn Arena.add_live(edit self, block: Size, value: Header) {
   proved require not value.is_free() and not before.blocks.has(block)
   claim identical(@model, before.with_header(block, value))
   claim @holds_same_except(old self, block)
+  claim never panics
 
   store(edit @bytes, block - header_size, value.bits)
   proof contents_stay(old @bytes, @bytes, before.blocks, block - header_size)
@@ -135,6 +139,7 @@ pub fn Arena.remove_live(edit self, block: Size) {
   proved require @model.blocks.is_live(block)
   claim identical(@model, (old @model).without(block))
   claim @holds_same_except(old self, block)
+  claim never panics
 
   @live.remove(block / granule)
   @model = proof_only(@model.without(block))
@@ -157,6 +162,7 @@ pub fn Arena.set_follows_free(edit self, block: Int, follows_free: Bool) {
   claim identical(@model, before.with_flag(block, is_flagged))
   claim @holds_same(old self)
   claim if succeeds { worked_at_most(reads: 1, writes: 1, searches: 0) }
+  claim never panics
 
   value = @header(block).with_follows_free(follows_free)
   store(edit @bytes, block - header_size, value.bits)
@@ -182,6 +188,7 @@ pub fn Arena.next_link(self, block: Int) -> Size {
   proved require @model.nexts.of(block) >= 0
   claim result == @model.nexts.of(block)
   claim if succeeds { worked_at_most(reads: 1, writes: 0, searches: 0) }
+  claim never panics
 
   Int(load(@bytes, block))
 }
@@ -191,6 +198,7 @@ pub fn Arena.set_next_link(edit self, block: Int, next: Int) {
   claim identical(@model, (old @model).with_next(block, next))
   claim @holds_same(old self)
   claim if succeeds { worked_at_most(reads: 0, writes: 1, searches: 0) }
+  claim never panics
 
   store(edit @bytes, block, u32(next))
   proof contents_stay(old @bytes, @bytes, @model.blocks, block)
@@ -202,6 +210,7 @@ pub fn Arena.back_link(self, block: Int) -> Size {
   proved require @model.backs.of(block) >= 0
   claim result == @model.backs.of(block)
   claim if succeeds { worked_at_most(reads: 1, writes: 0, searches: 0) }
+  claim never panics
 
   Int(load(@bytes, block + back_link_offset))
 }
@@ -211,6 +220,7 @@ pub fn Arena.set_back_link(edit self, block: Int, back: Int) {
   claim identical(@model, (old @model).with_back(block, back))
   claim @holds_same(old self)
   claim if succeeds { worked_at_most(reads: 0, writes: 1, searches: 0) }
+  claim never panics
 
   store(edit @bytes, block + back_link_offset, u32(back))
   proof contents_stay(old @bytes, @bytes, @model.blocks, block + back_link_offset)
@@ -224,6 +234,7 @@ pub fn Arena.tag_before(self, block: Int) -> Size {
   }
 
   claim @model.tagged.has(block - result) and @model.blocks.size(block - result) == result
+  claim never panics
 
   Int(load(@bytes, block - tag_offset))
 }
@@ -233,6 +244,7 @@ pub fn Arena.set_tag(edit self, block: Int, size: Int) {
   claim identical(@model, (old @model).with_tag(block))
   claim @holds_same(old self)
   claim if succeeds { worked_at_most(reads: 0, writes: 1, searches: 0) }
+  claim never panics
 
   store(edit @bytes, block + size - tag_offset, u32(size))
   proof contents_stay(old @bytes, @bytes, @model.blocks, block + size - tag_offset)
@@ -271,6 +283,8 @@ pub fn Arena.live_block_before(self, address: Size) -> Size? {
     if @model.blocks.is_live(block) { result is some(last) and block <= last }
   }
 
+  claim never panics
+
   prove every block: Int {
     if @model.blocks.is_live(block) { @live.is_member(block / granule) }
   }
@@ -285,6 +299,7 @@ pub fn Arena.block_before(self, block: Size) -> Size {
   proved require @model.blocks.is_settled() and @model.blocks.is_boundary(block)
   claim @model.blocks.has(result) and @model.blocks.after(result) == block
   claim if succeeds { worked_at_most(reads: 1, writes: 0, searches: 1) }
+  claim never panics
 
   live = @live_block_before(block) else return first_block
   after_live = live + @header(live).size()
@@ -296,6 +311,7 @@ pub fn Arena.follows_free(self, block: Size) -> Bool {
   proved require @model.blocks.is_settled() and @model.blocks.is_boundary(block)
   claim result == @model.blocks.follows_free(block)
   claim if succeeds { worked_at_most(reads: 2, writes: 0, searches: 1) }
+  claim never panics
 
   block > first_block and @header(@block_before(block)).is_free()
 }

@@ -83,6 +83,7 @@ pub fn Bins.allocate(edit self, edit arena: Arena, length: Size) -> Size? {
   }
 
   claim @is_sound(arena.model) and are_flags_right(arena.model)
+  claim never panics
 
   if length > Layout.binned.max_length { return none }
   size = size_for(length)
@@ -117,6 +118,7 @@ pub fn Bins.free(edit self, edit arena: Arena, block: Size) {
   claim is_merge(was.blocks, arena.model.blocks, block)
   claim @is_sound(arena.model) and are_flags_right(arena.model)
   claim arena.model.keeps_lists(was, :chain) and arena.holds_same_except(old arena, block)
+  claim never panics
 
   proof flag_finds_neighbor(was, block)
   prove was.blocks.is_boundary(was.blocks.after(block))
@@ -150,6 +152,7 @@ pub fn Bins.insert(edit self, edit arena: Arena, block: Int, size: BlockSize) {
   claim @is_sound(arena.model) and arena.model.keeps_lists(was, :chain)
   claim arena.holds_same(old arena)
   claim if succeeds { worked_at_most(reads: 1, writes: 6, searches: 0) }
+  claim never panics
 
   bin = bin_of(size)
   next = Int(@heads[bin])
@@ -180,6 +183,7 @@ pub fn Bins.remove(edit self, edit arena: Arena, block: Int) -> Int {
   claim @is_sound(arena.model) and arena.model.keeps_lists(was, :chain)
   claim arena.holds_same(old arena)
   claim if succeeds { worked_at_most(reads: 3, writes: 2, searches: 0) }
+  claim never panics
 
   proof links_of(was, @heads, @history, block)
   size = arena.header(block).size()
@@ -212,6 +216,9 @@ fn Bins.find_fit(self, arena: Arena, size: BlockSize) -> Size? {
   } else {
     not has_fit(model.blocks, :binned, size)
   }
+
+  claim never panics
+  claim terminates
 
   bin = bin_of(size)
   prove bin == bin_for(size)
@@ -249,6 +256,8 @@ fn Bins.occupied_after(self, bin: Bin) -> Bin? {
   } else {
     every later in bin + 1..bin_count { @heads[later] == nowhere }
   }
+
+  claim never panics
 
   var wanted = ~u64(1) <<% (bin & 63)
   for word in bin >> 6..bitmap_words {

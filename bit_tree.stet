@@ -27,6 +27,7 @@ pub spec fn BitTree.capacity(self) -> Int { 64 * @levels[0].size }
 pub fn BitTree.new(limit: Limit) -> BitTree {
   claim result.capacity() > limit
   claim every n: Int { not result.is_member(n) }
+  claim never panics
 
   var levels: [List<u64>; depth] = [[], [], [], [], []]
   for level in 0..depth {
@@ -47,6 +48,7 @@ fn highest_bit(word: u64) -> Int { word.bit_width() - 1 }
 
 pub fn BitTree.has(self, n: Size) -> Bool {
   claim result == @is_member(n)
+  claim never panics
 
   @levels[0].get(n >> 6) is some(word) and (word & bit(n)) != 0
 }
@@ -57,6 +59,8 @@ pub fn BitTree.add(edit self, n: Size) {
   claim every other: Int {
     @is_member(other) == (other == n or (old self).is_member(other))
   }
+
+  claim never panics
 
   var index = n
   for level in 0..depth {
@@ -82,6 +86,8 @@ pub fn BitTree.remove(edit self, n: Size) {
   claim every other: Int {
     @is_member(other) == (other != n and (old self).is_member(other))
   }
+
+  claim never panics
 
   var index = n
   for level in 0..depth {

@@ -41,6 +41,7 @@ pub fn Chain.push_first(edit self, edit arena: Arena, block: Size, size: Int) {
   claim identical(arena.model.blocks, was.blocks.with_block(block, free_shape(:chain, size)))
   claim @is_sound(arena.model) and arena.model.keeps_binned(was) and arena.holds_same(old arena)
   claim if succeeds { worked_at_most(reads: 1, writes: 3, searches: 0) }
+  claim never panics
 
   @link_after(edit arena, nowhere, block, size)
 }
@@ -54,6 +55,7 @@ pub fn Chain.pop_first(edit self, edit arena: Arena) -> Int {
     and identical(arena.model.blocks, was.blocks.without(block))
   claim @is_sound(arena.model) and arena.model.keeps_binned(was) and arena.holds_same(old arena)
   claim if succeeds { worked_at_most(reads: 3, writes: 1, searches: 0) }
+  claim never panics
 
   @unlink_after(edit arena, nowhere)
 }
@@ -72,6 +74,7 @@ pub fn Chain.allocate(edit self, edit arena: Arena, length: Size) -> Size? {
   }
 
   claim @is_sound(arena.model) and arena.model.keeps_binned(was)
+  claim never panics
 
   size = size_for(length)
   before = try @find_before_fit(arena, size)
@@ -99,6 +102,7 @@ pub fn Chain.free(edit self, edit arena: Arena, block: Size) {
   claim is_merge(was.blocks, arena.model.blocks, block)
   claim @is_sound(arena.model) and arena.model.keeps_binned(was)
   claim arena.holds_same_except(old arena, block)
+  claim never panics
 
   before = free_block_before(arena, block)
   var size = arena.header(block).size()
@@ -130,6 +134,9 @@ fn Chain.find_before_fit(self, arena: Arena, size: Int) -> Size? {
     not has_fit(model.blocks, :chain, size)
   }
 
+  claim never panics
+  claim terminates
+
   var before = @rover
   loop {
     // It goes from the rover to the end of the list, and then from its start to the rover.
@@ -156,6 +163,8 @@ fn free_block_before(arena: Arena, block: Size) -> Size {
   proved require is_chained(model) and model.blocks.is_settled() and is_chain_last(model.blocks)
   proved require model.blocks.is_live(block)
   claim goes_after(model, result, block)
+  claim never panics
+  claim terminates
 
   var entry: Size = nowhere, behind = block
   loop {
@@ -184,6 +193,7 @@ fn Chain.link_after(edit self, edit arena: Arena, before: Size, block: Size, siz
   claim identical(arena.model.blocks, was.blocks.with_block(block, free_shape(:chain, size)))
   claim @is_sound(arena.model) and arena.model.keeps_binned(was) and arena.holds_same(old arena)
   claim if succeeds { worked_at_most(reads: 1, writes: 3, searches: 0) }
+  claim never panics
 
   arena.set_header(block, Header.free(:chain, size))
   arena.set_next_link(block, arena.next_link(before))
@@ -202,6 +212,7 @@ fn Chain.unlink_after(edit self, edit arena: Arena, before: Size) -> Int {
   claim arena.model.nexts.of(before) == was.nexts.of(taken)
   claim @is_sound(arena.model) and arena.model.keeps_binned(was) and arena.holds_same(old arena)
   claim if succeeds { worked_at_most(reads: 3, writes: 1, searches: 0) }
+  claim never panics
 
   block = arena.next_link(before)
   size = arena.header(block).size()

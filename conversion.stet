@@ -16,6 +16,7 @@ pub fn Heap.convert_to(edit self, layout: Layout) fails Misfit {
   }
 
   claim identical(self, if fails { old self } else { Heap { ..old self, target: layout } })
+  claim never panics
 
   if @misfits(layout).first() is some(misfit) { fail misfit }
   prove every address: Address { not @is_misfit(address, layout) }
@@ -43,6 +44,7 @@ pub fn Heap.step(edit self, budget: Size) -> ignorable Size {
   claim if succeeds { did_work_of(result) }
   claim terminates
   claim never allocates
+  claim never panics
 
   for done in 0..budget {
     invariant @converted_since(old self) == done and Heap.convert_block.calls.size == done
@@ -122,6 +124,8 @@ fn Heap.move_frontier_clear_of(edit self, block: Size) {
   claim if not sides.splits_merge(was, old @frontier, block) { @frontier == old @frontier }
   claim @unconverted_bytes() <= (old self).unconverted_bytes()
   claim @holds_same(old self) and @has_blocks_of(old self) and @target == old @target
+  claim never panics
+  claim terminates
 
   while @is_converting() and @frontier_splits_merge(block) {
     spec done = Heap.convert_block.calls.size
@@ -174,6 +178,7 @@ fn Heap.convert_block(edit self) {
   proved require @is_converting()
   claim @is_one_block_past(old self) and @holds_same(old self)
   claim if succeeds { did_work_of(1) }
+  claim never panics
 
   match @target {
     :binned => @advance()
@@ -187,6 +192,7 @@ fn Heap.advance(edit self) {
   proved require @target == :binned and @is_converting()
   claim @is_one_block_past(old self) and @holds_same(old self)
   claim if succeeds { did_work_of(1) }
+  claim never panics
 
   block = @frontier
   before = @arena.header(block)
@@ -217,6 +223,7 @@ fn Heap.retreat(edit self) {
   proved require @target == :chain and @is_converting()
   claim @is_one_block_past(old self) and @holds_same(old self)
   claim if succeeds { did_work_of(1) }
+  claim never panics
 
   block = @arena.block_before(@frontier)
   before = @arena.header(block)

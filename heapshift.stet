@@ -94,6 +94,7 @@ pub fn Heap.new(size: HeapSize, layout: Layout) -> Heap {
   claim every address: Address { result.held(address) is none }
   claim result.target == layout and not result.is_converting()
   claim result.free_bytes(layout) == size - size % granule - first_block
+  claim never panics
 
   var memory = Arena.new(size)
   var chained = Chain.new(edit memory), binned = Bins.new()
@@ -138,6 +139,8 @@ pub fn Heap.allocate(edit self, length: Size) -> Address fails AllocateError {
 
   claim @frontier == old @frontier and @target == old @target
   claim never allocates
+  claim never panics
+  claim terminates
 
   // Even on the chain's side, a block has to suit the target, or a step would get stuck at it.
   if length > @target.max_length { fail :too_long(@target) }
@@ -169,6 +172,8 @@ pub fn Heap.free(edit self, address: Address) fails NotLive {
   claim 0 <= @converted_since(old self) <= 2 and Heap.convert_block.calls.size <= 2
   claim @unconverted_bytes() <= (old self).unconverted_bytes() and @target == old @target
   claim never allocates
+  claim never panics
+  claim terminates
 
   if not @is_live(address) { fail NotLive { address } }
   @move_frontier_clear_of(address)
