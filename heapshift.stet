@@ -71,6 +71,13 @@ pub type Heap {
   claim are_flags_right(@arena.model)
   // A conversion never comes to a block that it can't convert.
   claim sides.can_describe_all(@target, @arena.model.blocks)
+  // Only its owner can change a live block or end its life. This covers methods that come later
+  // too.
+  claim every pub method except [free, bytes] {
+    every address: Address {
+      (old self).held(address) is none or @held(address) == (old self).held(address)
+    }
+  }
 
 // What the live block at this address holds, or none if there's no such block.
 pub spec fn Heap.held(self, address: Address) -> [u8]? { @arena.held(address) }
@@ -127,6 +134,7 @@ pub fn Heap.allocate(edit self, length: Size) -> Address fails AllocateError {
 
   claim if succeeds { (old self).held(result) is none } else { identical(self, old self) }
   claim (fails :too_long(_)) == (length > old @target.max_length)
+  claim if fails :too_long(layout) { layout == @target }
 
   // It's only refused for lack of room if there's no gap on a side that could describe it.
   claim if fails :no_room {
@@ -165,7 +173,7 @@ pub fn Heap.allocate(edit self, length: Size) -> Address fails AllocateError {
 
 pub fn Heap.free(edit self, address: Address) fails NotLive {
   claim fails == ((old self).held(address) is none)
-  claim if fails { identical(self, old self) }
+  claim if fails refusal { refusal.address == address and identical(self, old self) }
   claim @held(address) is none and @holds_same_except(old self, address)
 
   // No budget pays for what it converts, so that's at most two blocks, and never undoes any work.

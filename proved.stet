@@ -1,0 +1,89 @@
+// Rules about several calls, in terms of only the calls that a user makes. This file is only here
+// for its proofs, and the package's users can't import it.
+
+import ./heapshift { Address, Heap, Layout }
+
+// The other claims say what a block has `held`, and that's just what `bytes` gives.
+pub proof fn bytes_are_what_is_held(heap: Heap, address: Address) {
+  claim if heap.held(address) is some(contents) {
+    heap.bytes(address) == contents
+  } else {
+    heap.bytes(address) fails
+  }
+}
+
+// Whatever an owner writes stays in their own block.
+pub fn write(edit heap: Heap, address: Address, contents: [u8]) {
+  claim heap.holds_same_except(old heap, address)
+  claim if succeeds { heap.held(address) == some(contents) }
+
+  heap.bytes(address).copy_from(contents)
+}
+
+pub type Call =
+  | allocate(Size)
+  | free(Address)
+  | write(Address, List<u8>)
+  | convert_to(Layout)
+  | step(Size)
+
+spec fn spares(call: Call, block: Address) -> Bool {
+  match call {
+    :free(address) | :write(address, _) => address != block
+    :allocate(_) | :convert_to(_) | :step(_) => true
+  }
+}
+
+// A live block keeps its address and its bytes through any calls that don't free it or write to it.
+pub fn block_outlasts(edit heap: Heap, block: Address, calls: [Call]) {
+  proved require heap.is_live(block) and every call in calls { spares(call, block) }
+  claim heap.is_live(block) and heap.held(block) == (old heap).held(block)
+
+  for call in calls {
+    invariant heap.held(block) == (old heap).held(block)
+
+    match call {
+      :allocate(length) => _ = heap.allocate(length) catch _ { continue }
+      :free(address) => heap.free(address) catch _ {}
+      :write(address, contents) => write(edit heap, address, contents) catch _ {}
+      :convert_to(layout) => heap.convert_to(layout) catch _ {}
+      :step(budget) => heap.step(budget)
+    }
+  }
+}
+
+// If the operator keeps stepping, the conversion ends, whatever is allocated or freed meanwhile.
+pub fn conversion_ends(edit heap: Heap, calls_in_turn: [List<Call>]) {
+  claim not heap.is_converting() and heap.target == old heap.target
+  claim terminates
+
+  var turn: Size = 0
+  while heap.is_converting() {
+    invariant heap.target == old heap.target
+    decreases heap.unconverted_bytes()
+
+    heap.step(1)
+    if calls_in_turn.get(turn) is some(calls) {
+      serve(edit heap, calls)
+      turn += 1
+    }
+  }
+}
+
+fn serve(edit heap: Heap, calls: [Call]) {
+  claim heap.unconverted_bytes() <= (old heap).unconverted_bytes()
+  claim heap.target == old heap.target
+
+  for call in calls {
+    invariant heap.unconverted_bytes() <= (old heap).unconverted_bytes()
+    invariant heap.target == old heap.target
+
+    if call is :allocate(length) {
+      _ = heap.allocate(length) catch _ { continue }
+    }
+
+    if call is :free(address) {
+      heap.free(address) catch _ {}
+    }
+  }
+}
