@@ -103,7 +103,13 @@ proof fn one_more_converted(first: Heap, last: Heap, now: Heap) {
   sides.passing_a_block(first.arena.model.blocks, min(last.frontier, now.frontier))
 }
 
-pub fn Heap.is_converting(self) -> Bool { @unconverted_bytes() > 0 }
+pub fn Heap.is_converting(self) -> Bool {
+  spec blocks = @arena.model.blocks
+  claim result == any block: Int { blocks.has(block) and blocks.shape(block).layout != @target }
+
+  prove blocks.has(first_block)
+  @unconverted_bytes() > 0
+}
 
 // The total size of the blocks that aren't in the target layout yet. Only `convert_to` raises it.
 pub fn Heap.unconverted_bytes(self) -> Int {

@@ -78,6 +78,8 @@ pub type Heap {
       (old self).held(address) is none or @held(address) == (old self).held(address)
     }
   }
+  // The heap never grows or shrinks.
+  claim every pub method except [bytes] { @arena.model.blocks.end == old @arena.model.blocks.end }
 
 // What the live block at this address holds, or none if there's no such block.
 pub spec fn Heap.held(self, address: Address) -> [u8]? { @arena.held(address) }
