@@ -285,10 +285,6 @@ pub fn Arena.live_block_before(self, address: Size) -> Size? {
 
   claim never panics
 
-  prove every block: Int {
-    if @model.blocks.is_live(block) { @live.is_member(block / granule) }
-  }
-
   (try @live.last_before(address / granule)) * granule
 }
 

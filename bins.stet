@@ -27,8 +27,6 @@ pub type Bins {
 pub fn Bins.new() -> Bins {
   claim every model: Model {
     if every block: Int { not model.blocks.is_free_in(:binned, block) } { result.is_sound(model) }
-  } by {
-    no_free_bytes(model.blocks, :binned)
   }
 
   Bins {}
@@ -58,7 +56,6 @@ pub fn Bins.free_blocks(self, arena: Arena) -> List<Int> {
       blocks.count_of(block) == if is_done { 1 } else { 0 }
     }
 
-    proof head_of(model, @heads, @history, bin)
     listed = arena.list_from(@heads[bin])
     proof list_has_its_bin(model, @heads, @history, bin, listed)
     blocks.append(listed)
@@ -262,7 +259,6 @@ fn Bins.occupied_after(self, bin: Bin) -> Bin? {
   var wanted = ~u64(1) <<% (bin & 63)
   for word in bin >> 6..bitmap_words {
     invariant wanted == wanted_in(word, bin)
-    invariant every later in bin + 1..word * 64 { not is_occupied(@occupied, later) }
 
     proof scanning(@occupied, bin, word)
     found = @occupied[word] & wanted

@@ -31,11 +31,6 @@ pub fn BitTree.new(limit: Limit) -> BitTree {
 
   var levels: [List<u64>; depth] = [[], [], [], [], []]
   for level in 0..depth {
-    invariant every done in 0..level {
-      levels[done].size == above(limit, done + 1) + 1 and every word in levels[done] { word == 0 }
-    }
-
-    prove limit >> (6 * (level + 1)) == above(limit, level + 1) by { cases level }
     levels[level] = List.filled((limit >> (6 * (level + 1))) + 1, u64(0))
   }
 

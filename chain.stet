@@ -82,7 +82,6 @@ pub fn Chain.allocate(edit self, edit arena: Arena, length: Size) -> Size? {
   proof next_is_clear(was, before)
   prove size <= was.blocks.size(block) <= was.blocks.end
   spare = @unlink_after(edit arena, before) - size
-  prove size == needed(length)
   proof if spare > 0 { changes.rest_has_room(was.blocks, block, size) }
   if spare > 0 { @link_after(edit arena, before, block + size, spare) }
   @rover = before

@@ -19,7 +19,6 @@ pub fn Heap.convert_to(edit self, layout: Layout) fails Misfit {
   claim never panics
 
   if @misfits(layout).first() is some(misfit) { fail misfit }
-  prove every address: Address { not @is_misfit(address, layout) }
   proof all_can_be_described(self, layout)
   @target = layout
 }
@@ -47,10 +46,8 @@ pub fn Heap.step(edit self, budget: Size) -> ignorable Size {
   claim never panics
 
   for done in 0..budget {
-    invariant @converted_since(old self) == done and Heap.convert_block.calls.size == done
-    invariant did_work_of(done)
-    invariant @unconverted_bytes() <= (old self).unconverted_bytes() - granule * done
-    invariant @holds_same(old self) and @has_blocks_of(old self) and @target == old @target
+    // Each pass converts one more block, and does one block's work.
+    invariant @converted_since(old self) == done and did_work_of(done)
 
     if not @is_converting() { return done }
     spec last = self
@@ -107,7 +104,6 @@ pub fn Heap.is_converting(self) -> Bool {
   spec blocks = @arena.model.blocks
   claim result == any block: Int { blocks.has(block) and blocks.shape(block).layout != @target }
 
-  prove blocks.has(first_block)
   @unconverted_bytes() > 0
 }
 
@@ -136,23 +132,13 @@ fn Heap.move_frontier_clear_of(edit self, block: Size) {
   while @is_converting() and @frontier_splits_merge(block) {
     spec done = Heap.convert_block.calls.size
 
-    invariant @converted_since(old self) == done and done <= 2
-    invariant @unconverted_bytes() <= (old self).unconverted_bytes()
-    invariant @holds_same(old self) and @has_blocks_of(old self) and @target == old @target
-    invariant @arena.model.blocks.is_live(block)
-    invariant if done == 0 {
-      @frontier == old @frontier
-    } else {
-      sides.splits_merge(was, old @frontier, block)
-    }
-
+    // Each pass takes the frontier beyond another of the block's two edges.
     invariant done <= @passed_near(block)
     decreases @unconverted_bytes()
 
     spec last = self
     @convert_block()
     proof one_more_converted(old self, last, self)
-    proof one_more_near(last, self, block)
   }
 }
 
@@ -164,12 +150,6 @@ spec fn Heap.passed_near(self, block: Int) -> Int {
   } else {
     if @frontier < block { 2 } else if @frontier < end { 1 } else { 0 }
   }
-}
-
-proof fn one_more_near(last: Heap, now: Heap, block: Int) {
-  require last.arena.model.blocks.is_live(block) and now.is_one_block_past(last)
-  require sides.splits_merge(last.arena.model.blocks, last.frontier, block)
-  claim now.arena.model.blocks.is_live(block) and now.passed_near(block) > last.passed_near(block)
 }
 
 fn Heap.frontier_splits_merge(self, block: Size) -> Bool {

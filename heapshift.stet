@@ -291,8 +291,6 @@ pub fn Heap.free_bytes(self, layout: Layout) -> Size {
 pub fn Heap.blocks(self) -> List<Block> {
   var blocks = List<Block>(), address = first_block
   while address < @arena.end() {
-    invariant @arena.model.blocks.is_boundary(address)
-
     block = @block_at(address)
     blocks.push(block)
     address += block.size

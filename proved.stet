@@ -59,7 +59,6 @@ pub fn conversion_ends(edit heap: Heap, calls_in_turn: [List<Call>]) {
 
   var turn: Size = 0
   while heap.is_converting() {
-    invariant heap.target == old heap.target
     decreases heap.unconverted_bytes()
 
     heap.step(1)
@@ -75,9 +74,6 @@ fn serve(edit heap: Heap, calls: [Call]) {
   claim heap.target == old heap.target
 
   for call in calls {
-    invariant heap.unconverted_bytes() <= (old heap).unconverted_bytes()
-    invariant heap.target == old heap.target
-
     if call is :allocate(length) {
       _ = heap.allocate(length) catch _ { continue }
     }

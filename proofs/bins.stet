@@ -218,7 +218,6 @@ proof fn list_has_reached(
     }
   }
 
-  rest_of_list(model.nexts, first, blocks)
   if first != nowhere {
     links_of(model, heads, history, first)
     list_has_reached(model, heads, history, model.nexts.of(first), blocks[1..])
@@ -237,7 +236,6 @@ proof fn list_has_its_bin(
     blocks.count_of(block) == if is_in_bin(model.blocks, bin, block) { 1 } else { 0 }
   }
 
-  head_of(model, heads, history, bin)
   list_has_reached(model, heads, history, heads[bin], blocks)
   prove every block: Int {
     if is_in_bin(model.blocks, bin, block) { reaches(model.nexts, history, heads[bin], block) }

@@ -24,11 +24,11 @@ proof fn gap_is_a_fit(blocks: Blocks, frontier: Int, start: Int, size: Int) {
     has_fit(blocks, if start < frontier { :binned } else { :chain }, size)
   }
 
+  // The block that has the gap's first byte is free, and what comes after that block isn't.
   if is_gap(blocks, start, size) {
     block = blocks.before(start + 1)
     no_holes(blocks, start + 1)
     prove blocks.is_free(block) and start + size <= blocks.after(block)
-    prove blocks.is_free_in(if start < frontier { :binned } else { :chain }, block)
   }
 }
 

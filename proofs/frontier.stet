@@ -47,10 +47,6 @@ pub spec fn count_below(blocks: Blocks, address: Int) -> Int {
 pub proof fn passing_a_block(blocks: Blocks, block: Int) {
   require blocks.has(block)
   claim count_below(blocks, blocks.after(block)) == count_below(blocks, block) + 1
-
-  prove every address in block + 1..=blocks.after(block) {
-    count_below(blocks, address) == count_below(blocks, block) + 1
-  }
 }
 
 // One block has changed its layout, and nothing else has changed.

@@ -4,9 +4,7 @@ part of heapshift
 
 proof fn are_blocks(heap: Heap, layout: Layout, addresses: [Int]) {
   require heap.arena.model.blocks.are_free_blocks(layout, addresses)
-  claim every address in addresses { heap.arena.model.blocks.has(address) } by {
-    count_of_positive(addresses, address)
-  }
+  claim every address in addresses { heap.arena.model.blocks.has(address) }
 }
 
 // The one block that has this byte, or else `nowhere`.
@@ -41,9 +39,6 @@ proof fn byte_is_listed_with_owner(heap: Heap, addresses: [Int], blocks: [Block]
   claim times_listed(blocks, byte) == addresses.count_of(heap.owner_of(byte))
 
   one_owner(heap, byte)
-  prove every done in 0..=blocks.size {
-    times_listed(blocks[..done], byte) == addresses[..done].count_of(heap.owner_of(byte))
-  }
 }
 
 proof fn bytes_of_free_blocks(heap: Heap, layout: Layout, addresses: [Int], blocks: [Block]) {

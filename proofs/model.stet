@@ -138,8 +138,6 @@ spec fn Blocks.free_bytes_below(self, layout: Layout, limit: Int) -> Int {
 pub proof fn no_free_bytes(blocks: Blocks, layout: Layout) {
   require every block: Int { not blocks.is_free_in(layout, block) }
   claim blocks.free_bytes(layout) == 0
-
-  prove every limit in 0..=blocks.end { blocks.free_bytes_below(layout, limit) == 0 }
 }
 
 proof fn one_block_changes(a: Blocks, b: Blocks, layout: Layout, block: Int, limit: Int) {
