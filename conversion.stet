@@ -23,15 +23,6 @@ pub fn Heap.convert_to(edit self, layout: Layout) fails Misfit {
   @target = layout
 }
 
-proof fn all_can_be_described(heap: Heap, layout: Layout) {
-  require every address: Address { not heap.is_misfit(address, layout) }
-  claim sides.can_describe_all(layout, heap.arena.model.blocks)
-
-  prove every block: Int {
-    if heap.arena.model.blocks.is_live(block) { heap.held(block) is not none }
-  }
-}
-
 // Converts up to `budget` blocks, and returns how many it converted. Each takes constant time,
 // whatever its size and however large the heap is.
 pub fn Heap.step(edit self, budget: Size) -> ignorable Size {
@@ -92,14 +83,6 @@ spec fn Heap.is_one_block_past(self, before: Heap) -> Bool {
     and blocks.after(low) == high
 }
 
-proof fn one_more_converted(first: Heap, last: Heap, now: Heap) {
-  require last.has_blocks_of(first) and last.target == first.target and now.is_one_block_past(last)
-  claim now.converted_since(first) == last.converted_since(first) + 1
-  claim now.unconverted_bytes() <= last.unconverted_bytes() - granule
-
-  sides.passing_a_block(first.arena.model.blocks, min(last.frontier, now.frontier))
-}
-
 pub fn Heap.is_converting(self) -> Bool {
   spec blocks = @arena.model.blocks
   claim result == any block: Int { blocks.has(block) and blocks.shape(block).layout != @target }
@@ -139,16 +122,6 @@ fn Heap.move_frontier_clear_of(edit self, block: Size) {
     spec last = self
     @convert_block()
     proof one_more_converted(old self, last, self)
-  }
-}
-
-// How many of a block's two edges the frontier has gone beyond, toward the target.
-spec fn Heap.passed_near(self, block: Int) -> Int {
-  end = @arena.model.blocks.after(block)
-  if @target == :binned {
-    if @frontier > end { 2 } else if @frontier > block { 1 } else { 0 }
-  } else {
-    if @frontier < block { 2 } else if @frontier < end { 1 } else { 0 }
   }
 }
 

@@ -3,7 +3,7 @@
 
 pub module
 
-part conversion, proofs/listing
+part conversion, proofs/budget, proofs/listing
 
 import ./arena { Arena, first_block }
 import ./bins { Bins, are_flags_right, bins_stay_sound, flags_stay_right }
@@ -71,8 +71,7 @@ pub type Heap {
   claim are_flags_right(@arena.model)
   // A conversion never comes to a block that it can't convert.
   claim sides.can_describe_all(@target, @arena.model.blocks)
-  // Only its owner can change a live block or end its life. This covers methods that come later
-  // too.
+  // Only its owner can change a live block or end its life, whatever methods are added later.
   claim every pub method except [free, bytes] {
     every address: Address {
       (old self).held(address) is none or @held(address) == (old self).held(address)
