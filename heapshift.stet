@@ -244,6 +244,7 @@ pub fn Heap.misfits(self, layout: Layout) -> List<Misfit> {
   }
 
   claim never panics
+  claim if succeeds { arena.worked_at_most(reads: 4, writes: 0, searches: 4) }
 
   // Cut the heap into zones as long as the shortest misfit. A misfit then runs to the end of the
   // zone that it starts in, so only the last live block to start in each zone can be one.
@@ -251,6 +252,7 @@ pub fn Heap.misfits(self, layout: Layout) -> List<Misfit> {
   var found = List<Misfit>()
   for index in 0..@arena.end() / zone {
     invariant found.size <= index
+    invariant arena.worked_at_most(reads: index, writes: 0, searches: index)
     invariant every misfit in found {
       @has_misfit(misfit, layout) and misfit.address < index * zone
     }
