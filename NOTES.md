@@ -27,7 +27,8 @@
   until a large enough free block has been converted, and while it's live it stops a second reversal.
 - A free that merges across the frontier first converts up to two blocks toward the target. That's
   part of the free, and no step's budget pays for it. It can finish a conversion.
-- An allocation tries the bins before the chain, whichever way the conversion is going.
+- An allocation tries the bins before the chain, whichever way the conversion is going. It converts
+  no blocks.
 - A block can have a length of 0, and gets an address of its own. A budget of 0 does nothing.
 - A negative length or budget, or a heap size that's out of range, is the caller's bug, and panics.
 - A heap never grows. Its size is rounded down to a multiple of 16, and 16 bytes are reserved.

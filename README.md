@@ -44,6 +44,10 @@ A binned header can't describe a live block of 512 MiB or more. The chain can de
 going back to it is never refused. As with `malloc`, a freed address may be given out again, and a
 stale copy of it then refers to the new block.
 
+If your program writes to a block, its own `stet prove` or release proves again that the heap stays
+sound, which takes about a minute the first time. Ordinary writes need no proof steps from you, and
+proofs/owner.stet has the ones that were tried.
+
 `stet run demo/main.stet` draws an upgrade that's refused, started, reversed and finished.
 
 ## Speed
@@ -60,22 +64,53 @@ A call in the chain may pass every free block. In the bins, only an allocation t
 bin to take from searches a list.
 
 ## What's proved
-- A step always ends, makes exactly as many block conversions as it reports, and never more than its
-  budget. It stops short only if the conversion is over. That each takes constant time is only
-  measured.
-- `convert_to` is refused exactly when `misfits` lists a block, and then changes nothing. Otherwise
-  it changes only the target. That `misfits` finds every such block is only tested.
-- A header gives back the length or size, the layout and the flags that it was made with.
-- Every size that belongs in a later bin is larger than every size in an earlier one.
+These hold for every size of heap, after any calls, wherever the frontier is, and whatever owners
+write in their blocks. They're proved of the real bytes, links and bitmaps.
+
+- **Live blocks stay put.** A block keeps its address, its length and its contents until it's freed
+  or written to. A step changes no block's contents, and an allocation, a free or a write changes no
+  other block's.
+- **Every free byte is in exactly one layout's lists,** once, and no live byte is in any. That's the
+  layout on its side of the frontier. `free_bytes` is the size of a layout's free blocks, and two
+  free blocks are never neighbors.
+- **An allocation is only refused if it has to be.** `:too_long` means exactly that the target can't
+  describe the block. `:no_room` means that no gap between live blocks is large enough, on a side
+  that could describe it. A refusal changes nothing. A new block has the length that was asked for,
+  and overlaps no other.
+- **A bad address is refused.** `free` and `bytes` fail exactly when no live block has the address,
+  and then change nothing.
+- **A step keeps to its budget.** It converts exactly as many blocks as it reports, and never more
+  than its budget. It only stops short if every block is converted. For each block, it reads at most
+  6 of the heap's words, writes at most 7, and searches the index of live blocks at most once.
+- **A free converts at most two blocks,** and an allocation converts none. Neither undoes any
+  progress, so a conversion ends if you keep stepping.
+- **A refusal names the right block.** `misfits` lists exactly the live blocks that are too long for
+  a layout, in order, and reads at most 4 headers. `convert_to` is refused exactly when there's such
+  a block, names the first, and changes nothing. Otherwise it changes only the target.
+- **Calls finish.** `allocate`, `free` and `step` always end. Given arguments in range, they never
+  panic, and nor do `new`, `misfits` and `convert_to`.
 
 The compiler also checks that `allocate`, `free` and `step` never call the system's allocator.
 
-## What's only tested
-The rest of the rules in NOTES.md are tested and not proved: live blocks keep their place and their
-contents, every free byte is in exactly one layout's lists, free neighbors merge, a refusal names
-the right block, each conversion changes just one block, progress is never lost, and a bad
-address is refused.
+The claims are in heapshift.stet and conversion.stet, and those about several calls are in
+proved.stet. They rest on a model of the memory (proofs/model.stet), which costs nothing at run time.
+`stet doc FILE --code` prints a file without its proofs.
 
-tests/model.tests checks them against a plain list after every call, for generated calls and for
-every merge in a heap of five blocks. test/largest_heap.stet converts a full heap of 2 GiB back and
-forth. At run time, every access to the heap's memory is checked to be in bounds.
+### Where the proofs stop
+- Work is counted in reads, writes and searches, and not in time. A search of the index goes up and
+  down at most five levels, but no claim counts those. Times are only measured, and nothing limits
+  how far an allocation or a free searches a list.
+- What's proved of the answers of `free_blocks` and `free_bytes` supposes that they return.
+- The proofs take each layout's longest block from the table in header.stet. They show that a header
+  can hold that length. That it couldn't hold more is only tested.
+- A stale address that has been given out again is a live block's, so it isn't refused.
+
+## What's only tested
+- What `blocks()` lists, and the `layout` and `is_free` of what `free_blocks` lists.
+- That a free only converts blocks that it merges across the frontier.
+- Which of several large enough gaps an allocation takes, and the failures' messages.
+
+tests/model.tests checks the heap against a plain list after every call: for generated calls, for
+every merge in a heap of five blocks, and for free lists of up to 300 blocks. test/largest_heap.stet
+converts a full heap of 2 GiB back and forth. slow/importer.sh, which the gate doesn't run, proves a
+program that uses the package from another project. Run it after you change a claim or a lemma.
