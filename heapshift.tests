@@ -179,6 +179,22 @@ test "both sides give out blocks midway" {
   expect heap.picture() == "B1 B1 C1 C1"
 }
 
+// These holes are in the same bin as the blocks that are wanted, and are just too small for them.
+// If each allocation passed them all, this would take minutes, and fail by its time limit.
+test "allocations midway aren't slowed by holes in the bins, while the chain has room" {
+  (from, to, budget) = each((Layout.chain, Layout.binned, 180_000), (:binned, :chain, 1))
+  var heap = Heap.new(1 << 30, from), holes = List<Address>()
+  for _ in 0..100_000 {
+    holes.push(heap.allocate(4092))
+    _ = heap.allocate(40)
+  }
+
+  for hole in holes { heap.free(hole) }
+  heap.convert_to(to)
+  heap.step(budget)
+  for _ in 0..100_000 { expect heap.allocate(4096) >= heap.frontier }
+}
+
 test "a conversion is refused until the block that it names is freed" {
   var heap = Heap.new(1 << 30, :chain)
   _ = heap.allocate(1)
