@@ -125,6 +125,7 @@ pub fn Arena.add_live(edit self, block: Size, value: Header) {
   proved require not value.is_free() and not before.blocks.has(block)
   claim identical(@model, before.with_header(block, value))
   claim @holds_same_except(old self, block)
+  claim if succeeds { worked_at_most(reads: 0, writes: 1, searches: 0) }
   claim never panics
 
   store(edit @bytes, block - header_size, value.bits)

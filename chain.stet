@@ -74,9 +74,16 @@ pub fn Chain.allocate(edit self, edit arena: Arena, length: Size) -> Size? {
   }
 
   claim @is_sound(arena.model) and arena.model.keeps_binned(was)
+
+  spec too_small = count_too_small(was.blocks, needed(length), was.blocks.end)
+  claim if succeeds {
+    worked_at_most(reads: 8 + 2 * too_small, writes: 5, searches: 0)
+  }
+
   claim never panics
 
   size = size_for(length)
+  prove size == needed(length)
   before = try @find_before_fit(arena, size)
   block = arena.next_link(before)
   proof next_is_clear(was, before)
@@ -133,6 +140,11 @@ fn Chain.find_before_fit(self, arena: Arena, size: Int) -> Size? {
     not has_fit(model.blocks, :chain, size)
   }
 
+  spec too_small = count_too_small(model.blocks, size, model.blocks.end)
+  claim if succeeds {
+    worked_at_most(reads: 3 + 2 * too_small, writes: 0, searches: 0)
+  }
+
   claim never panics
   claim terminates
 
@@ -146,9 +158,18 @@ fn Chain.find_before_fit(self, arena: Arena, size: Int) -> Size? {
       }
     }
 
+    // It has read two words for each block that it has passed, and one at the end of the list.
+    spec passed =
+      count_too_small(model.blocks, size, before) - count_too_small(model.blocks, size, @rover)
+    spec reads = 2 * passed + if before < @rover { 2 * too_small + 1 } else { 0 }
+
+    invariant worked_at_most(reads, writes: 0, searches: 0)
     decreases @rover - before + if before < @rover { 0 } else { model.blocks.end }
 
     block = arena.next_link(before)
+    proof counts_rise(model.blocks, size, before, block - 1)
+    proof counts_rise(model.blocks, size, before, model.blocks.end)
+    proof counts_rise(model.blocks, size, before, @rover)
     if block != nowhere and arena.header(block).size() >= size { return before }
     if block == @rover { return none }
     before = block

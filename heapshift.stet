@@ -7,7 +7,7 @@ part conversion, proofs/budget, proofs/listing
 
 import ./arena { Arena, first_block }
 import ./bins { Bins, are_flags_right, bins_stay_sound, flags_stay_right }
-import ./chain { Chain, chain_stays_sound, first_in_list }
+import ./chain { Chain, chain_stays_sound, count_too_small, first_in_list }
 import ./header { Header, granule }
 import ./proofs/calls
 import ./proofs/changes { needed, no_holes }
@@ -144,6 +144,14 @@ pub fn Heap.allocate(edit self, length: Size) -> Address fails AllocateError {
         address < @frontier and length > Layout.binned.max_length
       }
     }
+  }
+
+  // While the chain has room, nothing in the bins can slow it down. Its work depends only on how
+  // many of the chain's own free blocks are too small.
+  spec too_small = count_too_small(old @arena.model.blocks, needed(length), old @arena.end())
+  claim if succeeds
+      and any address in @frontier..@arena.end() { (old self).has_room_at(address, length) } {
+    arena.worked_at_most(reads: 18 + 6 * too_small, writes: 9, searches: 0)
   }
 
   claim @frontier == old @frontier and @target == old @target

@@ -44,6 +44,23 @@ pub spec fn is_chain_last(blocks: Blocks) -> Bool {
   }
 }
 
+// How many of the chain's free blocks are smaller than this size, up to and including an address.
+pub spec fn count_too_small(blocks: Blocks, size: Int, last: Int) -> Int {
+  claim 0 <= result <= max(last, 0)
+
+  if last <= 0 { return 0 }
+  count_too_small(blocks, size, last - 1)
+    + if blocks.is_free_in(:chain, last) and blocks.size(last) < size { 1 } else { 0 }
+}
+
+proof fn counts_rise(blocks: Blocks, size: Int, low: Int, high: Int) {
+  claim if low <= high {
+    count_too_small(blocks, size, low) <= count_too_small(blocks, size, high)
+  }
+
+  if max(low, 0) < high { counts_rise(blocks, size, low, high - 1) }
+}
+
 pub proof fn chain_stays_sound(chain: Chain, before: Model, after: Model) {
   require chain.is_sound(before) and after.keeps_lists(before, :chain)
   claim chain.is_sound(after)
