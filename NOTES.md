@@ -27,7 +27,8 @@
   until a large enough free block has been converted, and while it's live it stops a second reversal.
 - A free that merges across the frontier first converts up to two blocks toward the target. That's
   part of the free, and no step's budget pays for it. It can finish a conversion.
-- An allocation tries the bins before the chain, whichever way the conversion is going. It converts
+- An allocation tries the bins before the chain, whichever way the conversion is going. If it has to
+  search a bin, it searches the chain in step, and takes the first fit that either has. It converts
   no blocks.
 - A block can have a length of 0, and gets an address of its own. A budget of 0 does nothing.
 - A negative length or budget, or a heap size that's out of range, is the caller's bug, and panics.

@@ -61,7 +61,7 @@ heap. These times are from bench/main.stet (`stet build bench/main.stet -o tmp/b
 | 2 GiB, 11 million blocks | 890 ns | 620 ns | 14 µs | 26 µs |
 
 A call in the chain may pass every free block. In the bins, only an allocation that finds no larger
-bin to take from searches a list.
+bin to take from searches a list, and it stops as soon as the chain turns out to have room.
 
 ## What's proved
 These hold for every size of heap, after any calls, wherever the frontier is, and whatever owners
@@ -84,6 +84,8 @@ write in their blocks. They're proved of the real bytes, links and bitmaps.
   6 of the heap's words, writes at most 7, and searches the index of live blocks at most once.
 - **A free converts at most two blocks,** and an allocation converts none. Neither undoes any
   progress, so a conversion ends if you keep stepping.
+- **The bins can't slow an allocation while the chain has room.** It then reads at most 18 of the
+  heap's words, and 6 more for each of the chain's free blocks that's too small.
 - **A refusal names the right block.** `misfits` lists exactly the live blocks that are too long for
   a layout, in order, and reads at most 4 headers. `convert_to` is refused exactly when there's such
   a block, names the first, and changes nothing. Otherwise it changes only the target.
@@ -98,8 +100,8 @@ proved.stet. They rest on a model of the memory (proofs/model.stet), which costs
 
 ### Where the proofs stop
 - Work is counted in reads, writes and searches, and not in time. A search of the index goes up and
-  down at most five levels, but no claim counts those. Times are only measured, and nothing limits
-  how far an allocation or a free searches a list.
+  down at most five levels, but no claim counts those. Times are only measured. Nothing limits how
+  far a free searches a list, or an allocation that the chain has no room for.
 - What's proved of the answers of `free_blocks` and `free_bytes` supposes that they return.
 - The proofs take each layout's longest block from the table in header.stet. They show that a header
   can hold that length. That it couldn't hold more is only tested.
@@ -108,6 +110,7 @@ proved.stet. They rest on a model of the memory (proofs/model.stet), which costs
 ## What's only tested
 - What `blocks()` lists, and the `layout` and `is_free` of what `free_blocks` lists.
 - That a free only converts blocks that it merges across the frontier.
+- That holes in the chain don't slow an allocation that the bins can serve.
 - Which of several large enough gaps an allocation takes, and the failures' messages.
 
 tests/model.tests checks the heap against a plain list after every call: for generated calls, for

@@ -5,6 +5,7 @@
 part proofs/bins, proofs/flags
 
 import ./arena { Arena, first_block, nowhere, worked_at_most }
+import ./chain { Chain, count_too_small }
 import ./header { BlockSize, Header, Layout, granule, max_heap_size, size_for }
 import ./proofs/model { Blocks, Links, Model, free_shape, no_free_bytes, rest_of_list, shape_of }
 import ./proofs/changes { can_merge, has_fit, is_allocation, is_merge, needed }
@@ -64,12 +65,17 @@ pub fn Bins.free_blocks(self, arena: Arena) -> List<Int> {
   blocks
 }
 
-// Takes a free block that's large enough, and puts what isn't needed back in a bin.
-pub fn Bins.allocate(edit self, edit arena: Arena, length: Size) -> Size? {
+// Takes a free block that's large enough, and puts what isn't needed back in a bin. It may leave
+// the job to the chain, if that has room too.
+pub fn Bins.allocate(edit self, edit arena: Arena, length: Size, chain: Chain) -> Size? {
   spec was = old arena.model
   proved require @is_sound(was) and are_flags_right(was) and was.blocks.is_settled()
-  claim (result is not none)
-    == (length <= Layout.binned.max_length and has_fit(was.blocks, :binned, needed(length)))
+  proved require chain.is_sound(was)
+
+  spec chain_has_room = has_fit(was.blocks, :chain, needed(length))
+  spec can_serve =
+    length <= Layout.binned.max_length and has_fit(was.blocks, :binned, needed(length))
+  claim if result is none { chain_has_room or not can_serve } else { can_serve }
   claim if result is some(block) {
     was.blocks.is_free_in(:binned, block)
       and is_allocation(was.blocks, arena.model.blocks, block, length)
@@ -80,12 +86,22 @@ pub fn Bins.allocate(edit self, edit arena: Arena, length: Size) -> Size? {
   }
 
   claim @is_sound(arena.model) and are_flags_right(arena.model)
+
+  spec too_small = count_too_small(was.blocks, needed(length), was.blocks.end)
+  claim if succeeds and chain_has_room {
+    if result is none {
+      worked_at_most(reads: 9 + 4 * too_small, writes: 0, searches: 0)
+    } else {
+      worked_at_most(reads: 13 + 4 * too_small, writes: 9, searches: 0)
+    }
+  }
+
   claim never panics
 
   if length > Layout.binned.max_length { return none }
   size = size_for(length)
   prove size == needed(length)
-  block = try @find_fit(arena, size)
+  block = try @find_fit(arena, size, chain)
   prove was.blocks.is_boundary(was.blocks.after(block))
   spare = @remove(edit arena, block) - size
   if spare > 0 {
@@ -204,14 +220,22 @@ pub fn Bins.remove(edit self, edit arena: Arena, block: Int) -> Int {
 }
 
 // This takes constant time, unless every later bin is empty. Then the size's own bin is searched,
-// since giving up would refuse a request that there's room for.
-fn Bins.find_fit(self, arena: Arena, size: BlockSize) -> Size? {
+// since giving up would refuse a request that there's room for. Midway through a conversion the
+// chain may have room instead, and either list may be long, so this goes along both in step, and
+// returns none if the chain's has a fit first.
+fn Bins.find_fit(self, arena: Arena, size: BlockSize, chain: Chain) -> Size? {
   spec model = arena.model
-  proved require @is_sound(model)
+  spec chain_has_room = has_fit(model.blocks, :chain, size)
+  proved require @is_sound(model) and chain.is_sound(model)
   claim if result is some(block) {
     model.blocks.is_free_in(:binned, block) and model.blocks.size(block) >= size
   } else {
-    not has_fit(model.blocks, :binned, size)
+    chain_has_room or not has_fit(model.blocks, :binned, size)
+  }
+
+  spec too_small = count_too_small(model.blocks, size, model.blocks.end)
+  claim if succeeds and chain_has_room {
+    worked_at_most(reads: 9 + 4 * too_small, writes: 0, searches: 0)
   }
 
   claim never panics
@@ -229,6 +253,7 @@ fn Bins.find_fit(self, arena: Arena, size: BlockSize) -> Size? {
   }
 
   proof fits_are_listed(model, @heads, @history, size)
+  var entry = chain.rover
   while block != nowhere {
     invariant block == nowhere or model.blocks.is_free_in(:binned, block)
     invariant every fit: Int {
@@ -237,11 +262,19 @@ fn Bins.find_fit(self, arena: Arena, size: BlockSize) -> Size? {
       }
     }
 
+    spec moves = chain.moves_to(model.blocks, size, entry)
+
+    invariant chain.is_search_at(model.blocks, size, entry)
+    invariant if chain_has_room {
+      moves <= too_small + 1 and worked_at_most(reads: 1 + 4 * moves, writes: 0, searches: 0)
+    }
+
     decreases if block == nowhere { 0 } else { 1 + @history.rank(block) }
 
     proof links_of(model, @heads, @history, block)
     if arena.header(block).size() >= size { return block }
     block = arena.next_link(block)
+    entry = try chain.pass_too_small(arena, size, entry)
   }
 
   none

@@ -11,7 +11,7 @@ import ./proofs/changes { can_merge, has_fit, is_allocation, is_merge, needed }
 import ./proofs/model { Blocks, Model, free_shape, no_free_bytes, rest_of_list, shape_of }
 
 // The next search starts after `rover`, so that it doesn't pass the same small blocks every time.
-pub type Chain { rover: Size = nowhere, pub readonly free_bytes: Int = 0 }
+pub type Chain { pub readonly rover: Size = nowhere, pub readonly free_bytes: Int = 0 }
 
 pub fn Chain.new(edit arena: Arena) -> Chain {
   proved require every block: Int { not arena.model.blocks.has(block) }
@@ -77,7 +77,7 @@ pub fn Chain.allocate(edit self, edit arena: Arena, length: Size) -> Size? {
 
   spec too_small = count_too_small(was.blocks, needed(length), was.blocks.end)
   claim if succeeds {
-    worked_at_most(reads: 8 + 2 * too_small, writes: 5, searches: 0)
+    worked_at_most(reads: 9 + 2 * too_small, writes: 5, searches: 0)
   }
 
   claim never panics
@@ -142,7 +142,7 @@ fn Chain.find_before_fit(self, arena: Arena, size: Int) -> Size? {
 
   spec too_small = count_too_small(model.blocks, size, model.blocks.end)
   claim if succeeds {
-    worked_at_most(reads: 3 + 2 * too_small, writes: 0, searches: 0)
+    worked_at_most(reads: 4 + 2 * too_small, writes: 0, searches: 0)
   }
 
   claim never panics
@@ -150,30 +150,44 @@ fn Chain.find_before_fit(self, arena: Arena, size: Int) -> Size? {
 
   var before = @rover
   loop {
-    // It goes from the rover to the end of the list, and then from its start to the rover.
-    invariant is_entry(model.blocks, before)
-    invariant every block: Int {
-      if model.blocks.is_free_in(:chain, block) and model.blocks.size(block) >= size {
-        if before < @rover { before < block <= @rover } else { block <= @rover or before < block }
-      }
-    }
+    spec moves = @moves_to(model.blocks, size, before)
 
-    // It has read two words for each block that it has passed, and one at the end of the list.
-    spec passed =
-      count_too_small(model.blocks, size, before) - count_too_small(model.blocks, size, @rover)
-    spec reads = 2 * passed + if before < @rover { 2 * too_small + 1 } else { 0 }
+    invariant @is_search_at(model.blocks, size, before) and moves <= too_small + 1
+    invariant worked_at_most(reads: 2 * moves, writes: 0, searches: 0)
+    decreases too_small + 1 - moves
 
-    invariant worked_at_most(reads, writes: 0, searches: 0)
-    decreases @rover - before + if before < @rover { 0 } else { model.blocks.end }
-
-    block = arena.next_link(before)
-    proof counts_rise(model.blocks, size, before, block - 1)
-    proof counts_rise(model.blocks, size, before, model.blocks.end)
-    proof counts_rise(model.blocks, size, before, @rover)
-    if block != nowhere and arena.header(block).size() >= size { return before }
-    if block == @rover { return none }
-    before = block
+    before = @pass_too_small(arena, size, before) else return before
+    if before == @rover { return none }
   }
+}
+
+// One move of a search that began at the rover. It returns the entry after `before`, or none if
+// that's a block of at least this size.
+pub fn Chain.pass_too_small(self, arena: Arena, size: Int, before: Size) -> Size? {
+  spec blocks = arena.model.blocks
+  proved require @is_sound(arena.model) and @is_search_at(blocks, size, before)
+  claim if result is some(next) {
+    @is_search_at(blocks, size, next)
+      and if next == @rover {
+        not has_fit(blocks, :chain, size)
+      } else {
+        @moves_to(blocks, size, before) < @moves_to(blocks, size, next)
+          and @moves_to(blocks, size, next) <= count_too_small(blocks, size, blocks.end) + 1
+      }
+  } else {
+    block = arena.model.nexts.of(before)
+    blocks.is_free_in(:chain, block) and blocks.size(block) >= size
+  }
+
+  claim if succeeds { worked_at_most(reads: 2, writes: 0, searches: 0) }
+  claim never panics
+
+  next = arena.next_link(before)
+  proof counts_rise(blocks, size, before, next - 1)
+  proof counts_rise(blocks, size, before, blocks.end)
+  proof counts_rise(blocks, size, next, blocks.end)
+  proof counts_rise(blocks, size, next, @rover)
+  if next != nowhere and arena.header(next).size() >= size { none } else { next }
 }
 
 // Returns the last list entry below a live block. Following the list is slow if many blocks are

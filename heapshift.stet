@@ -163,7 +163,8 @@ pub fn Heap.allocate(edit self, length: Size) -> Address fails AllocateError {
   if length > @target.max_length { fail :too_long(@target) }
 
   spec was = @arena.model
-  if @bins.allocate(edit @arena, length) is some(block) {
+  proof calls.gaps_are_fits(was.blocks, @frontier, needed(length))
+  if @bins.allocate(edit @arena, length, @chain) is some(block) {
     proof chain_stays_sound(@chain, was, @arena.model)
     proof calls.after_allocation(was.blocks, @arena.model.blocks, @frontier, block, length)
     return block
@@ -176,7 +177,6 @@ pub fn Heap.allocate(edit self, length: Size) -> Address fails AllocateError {
     return block
   }
 
-  proof calls.gaps_are_fits(was.blocks, @frontier, needed(length))
   fail :no_room
 }
 

@@ -195,6 +195,21 @@ test "allocations midway aren't slowed by holes in the bins, while the chain has
   for _ in 0..100_000 { expect heap.allocate(4096) >= heap.frontier }
 }
 
+// And the other way around: here only the bins have room, just behind a hole that's too small.
+test "allocations midway aren't slowed by holes in the chain, while the bins have room" {
+  lengths = List.filled(100_000, 524) + [508] + List.filled(100_000, 12)
+  var heap = Heap.new(16 + lengths.sum(length => length + 4 + 16), :chain), holes = List<Address>()
+  for length in lengths {
+    holes.push(heap.allocate(length))
+    _ = heap.allocate(0)
+  }
+
+  for hole in holes { heap.free(hole) }
+  heap.convert_to(:binned)
+  heap.step(2 * 100_001)
+  for _ in 0..100_000 { expect heap.allocate(524) < heap.frontier }
+}
+
 test "a conversion is refused until the block that it names is freed" {
   var heap = Heap.new(1 << 30, :chain)
   _ = heap.allocate(1)

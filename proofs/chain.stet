@@ -61,6 +61,23 @@ proof fn counts_rise(blocks: Blocks, size: Int, low: Int, high: Int) {
   if max(low, 0) < high { counts_rise(blocks, size, low, high - 1) }
 }
 
+// A search has got to this entry without passing a block of this size. It goes from the rover to
+// the end of the list, and then from its start to the rover.
+pub spec fn Chain.is_search_at(self, blocks: Blocks, size: Int, entry: Int) -> Bool {
+  is_entry(blocks, entry) and every block: Int {
+    if blocks.is_free_in(:chain, block) and blocks.size(block) >= size {
+      if entry < @rover { entry < block <= @rover } else { block <= @rover or entry < block }
+    }
+  }
+}
+
+// That took one move for each block that it passed, and one to get back to the start of the list.
+pub spec fn Chain.moves_to(self, blocks: Blocks, size: Int, entry: Int) -> Int {
+  count_too_small(blocks, size, entry)
+    - count_too_small(blocks, size, @rover)
+    + if entry < @rover { count_too_small(blocks, size, blocks.end) + 1 } else { 0 }
+}
+
 pub proof fn chain_stays_sound(chain: Chain, before: Model, after: Model) {
   require chain.is_sound(before) and after.keeps_lists(before, :chain)
   claim chain.is_sound(after)
