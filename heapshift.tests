@@ -235,6 +235,18 @@ test "a misfit that's allocated on the way back stops a second reversal" {
   expect heap.target == :chain and heap.is_converting()
 }
 
+test "a refusal on the way back doesn't deny that a free block is large enough" {
+  var heap = Heap.new(1 << 30, :binned)
+  heap.convert_to(:chain)
+  expect heap.free_blocks(:binned)[0].size > half_gib
+  _ = heap.allocate(half_gib) catch refusal {
+    expect "{refusal}" == "no free block is large enough, in a layout that can describe that length"
+    return
+  }
+
+  panic("a binned block can't be that long")
+}
+
 test "the other failures say what was wrong" {
   expect "{AllocateError.no_room}" == "no free block is large enough"
   expect "{AllocateError.too_long(:binned)}" == "a binned block holds at most 536870911 bytes"
