@@ -15,7 +15,8 @@
 3. No step does more work than the budget that I gave it.
 4. Every free byte is in exactly one layout's lists, and no live byte is in any.
 5. I can allocate and free at any point of a conversion. Free neighbors always merge, even across
-   the frontier, so I'm only told that there's no room if no gap is large enough.
+   the frontier, so I'm only told that there's no room if no gap is large enough, on a side that
+   could describe the block.
 6. If I keep stepping, the conversion ends, whatever is allocated or freed meanwhile. I can reverse
    it at any point, subject to rule 2.
 7. An address that isn't a live block's is refused, so a second free can't damage the heap.

@@ -30,7 +30,7 @@ pub type AllocateError = no_room | too_long(Layout)
 AllocateError is Shown {
   fn text(self) -> Text {
     match self {
-      :no_room => "no free block is large enough"
+      :no_room => "no free block is large enough, in a layout that can describe that length"
       :too_long(layout) => limit_text(layout)
     }
   }

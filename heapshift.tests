@@ -248,7 +248,8 @@ test "a refusal on the way back doesn't deny that a free block is large enough" 
 }
 
 test "the other failures say what was wrong" {
-  expect "{AllocateError.no_room}" == "no free block is large enough"
+  expect "{AllocateError.no_room}"
+    == "no free block is large enough, in a layout that can describe that length"
   expect "{AllocateError.too_long(:binned)}" == "a binned block holds at most 536870911 bytes"
   expect "{NotLive { address: 17 }}" == "no live block has the address 17"
 }
