@@ -7,6 +7,19 @@
   describe every block, so going back to it is never refused.
 - **What is a unit of work?** The spec doesn't say. Here it's one block, live or free, which takes
   constant time whatever its size. A budget isn't a length of time.
+- **How slow may the simple chain be?** A free there searches a list. With 100,000 holes lower in
+  the heap, freeing 100,000 neighbors newest first takes about a minute, where the bins take 2 ms.
+  An index of the chain's free blocks would end that, for another 0.8% of the heap and more work in
+  each step.
+- **Should a refusal be quick?** `:no_room` only comes after a whole search, which takes 1 to 3 ms
+  with 100,000 holes, and again on each retry. Giving up sooner would break rule 5.
+- **Should a caller be told to wait?** On the way back to the chain, a block of 512 MiB or more gets
+  `:no_room` while the only gap for it is still binned, even in an empty heap. More steps would make
+  room, but the caller can't tell that from a full heap. A third failure could say so, and callers
+  would have to handle it.
+- **Is it enough to be as safe as `malloc`?** A new block may show its last owner's bytes, and
+  freeing a stale address that has been given out again frees the new owner's block. Zeroing would
+  cost time for each byte, and telling addresses apart would need handles.
 
 ## Rules that must always hold
 1. My live blocks never move, and their bytes change only when I write them.
@@ -32,5 +45,6 @@
   search a bin, it searches the chain in step, and takes the first fit that either has. It converts
   no blocks.
 - A block can have a length of 0, and gets an address of its own. A budget of 0 does nothing.
-- A negative length or budget, or a heap size that's out of range, is the caller's bug, and panics.
+- A length or a budget that's negative or over 2^56, or a heap size that's out of range, is the
+  caller's bug, and panics.
 - A heap never grows. Its size is rounded down to a multiple of 16, and 16 bytes are reserved.

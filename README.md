@@ -73,7 +73,7 @@ write in their blocks. They're proved of the real bytes, links and bitmaps.
 - **Every free byte is in exactly one layout's lists,** once, and no live byte is in any. That's the
   layout on its side of the frontier. `free_bytes` is the size of a layout's free blocks, and two
   free blocks are never neighbors.
-- **An allocation is only refused if it has to be.** `:too_long` means exactly that the target can't
+- **An allocation is refused for just two reasons.** `:too_long` means exactly that the target can't
   describe the block. `:no_room` means that no gap between live blocks is large enough, on a side
   that could describe it. A refusal changes nothing. A new block has the length that was asked for,
   and overlaps no other.
@@ -84,8 +84,8 @@ write in their blocks. They're proved of the real bytes, links and bitmaps.
   6 of the heap's words, writes at most 7, and searches the index of live blocks at most once.
 - **A free converts at most two blocks,** and an allocation converts none. Neither undoes any
   progress, so a conversion ends if you keep stepping.
-- **The bins can't slow an allocation while the chain has room.** It then reads at most 18 of the
-  heap's words, and 6 more for each of the chain's free blocks that's too small.
+- **Holes in the bins can't stall an allocation that the chain has room for.** It reads at most 18
+  of the heap's words, and 6 more for each of the chain's free blocks that's too small.
 - **A refusal names the right block.** `misfits` lists exactly the live blocks that are too long for
   a layout, in order, and reads at most 4 headers. `convert_to` is refused exactly when there's such
   a block, names the first, and changes nothing. Otherwise it changes only the target.
@@ -100,8 +100,12 @@ proved.stet. They rest on a model of the memory (proofs/model.stet), which costs
 
 ### Where the proofs stop
 - Work is counted in reads, writes and searches, and not in time. A search of the index goes up and
-  down at most five levels, but no claim counts those. Times are only measured. Nothing limits how
-  far a free searches a list, or an allocation that the chain has no room for.
+  down at most five levels, but no claim counts those. Times are only measured. No claim limits
+  the search that a free makes, or that of an allocation which the chain has no room for.
+- Reads and writes are counted at `load` and `store` in arena.stet. Nothing stops new code in that
+  file from going around them.
+- That a write spares other blocks is proved of `copy_from` on a whole block. Other writes rest on
+  `bytes` lending just that block's contents, which is proved.
 - What's proved of the answers of `free_blocks` and `free_bytes` supposes that they return.
 - The proofs take each layout's longest block from the table in header.stet. They show that a header
   can hold that length. That it couldn't hold more is only tested.
@@ -109,6 +113,7 @@ proved.stet. They rest on a model of the memory (proofs/model.stet), which costs
 
 ## What's only tested
 - What `blocks()` lists, and the `layout` and `is_free` of what `free_blocks` lists.
+- That `unconverted_bytes` is the total size of the blocks that are left to convert.
 - That a free only converts blocks that it merges across the frontier.
 - That holes in the chain don't slow an allocation that the bins can serve.
 - Which of several large enough gaps an allocation takes, and the failures' messages.
