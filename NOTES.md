@@ -1,38 +1,25 @@
 # Notes
 
 ## Open questions about the spec
-- **Which blocks can't a layout describe?** The spec doesn't say. Here both layouts have a header of
-  4 bytes, since a live block can't move to make room for a larger one. The binned header spends
-  two more bits on flags, so it can't describe a live block of 512 MiB or more. The chain can
-  describe every block, so going back to it is never refused.
-- **What is a unit of work?** The spec doesn't say. Here it's one block, live or free, which takes
-  constant time whatever its size. A budget isn't a length of time.
-- **How slow may the simple chain be?** A free there searches a list. With 100,000 holes lower in
-  the heap, freeing 100,000 neighbors newest first takes about a minute, where the bins take 2 ms.
-  An index of the chain's free blocks would end that, for another 0.8% of the heap and more work in
-  each step.
-- **Should a refusal be quick?** `:no_room` only comes after a whole search, which takes 1 to 3 ms
-  with 100,000 holes, and again on each retry. Giving up sooner would break rule 5.
-- **Should a caller be told to wait?** On the way back to the chain, a block of 512 MiB or more gets
-  `:no_room` while the only gap for it is still binned, even in an empty heap. More steps would make
-  room, but the caller can't tell that from a full heap. A third failure could say so, and callers
-  would have to handle it.
-- **Is it enough to be as safe as `malloc`?** A new block may show its last owner's bytes, and
-  freeing a stale address that has been given out again frees the new owner's block. Zeroing would
-  cost time for each byte, and telling addresses apart would need handles.
+None.
 
 ## Rules that must always hold
-1. My live blocks never move, and their bytes change only when I write them.
+1. My live blocks never move unless I reallocate them, and their bytes change only when I write
+   them. Only my resizing or reallocating a block changes its length. That keeps its bytes up to the
+   shorter length, and no other live block moves or changes.
 2. A conversion doesn't start while there's a block that the target layout can't describe. The
    refusal names that block, and changes nothing.
 3. No step does more work than the budget that I gave it.
 4. Every free byte is in exactly one layout's lists, and no live byte is in any.
-5. I can allocate and free at any point of a conversion. Free neighbors always merge, even across
-   the frontier, so I'm only told that there's no room if no gap is large enough, on a side that
-   could describe the block.
-6. If I keep stepping, the conversion ends, whatever is allocated or freed meanwhile. I can reverse
-   it at any point, subject to rule 2.
+5. I can allocate, free, resize and reallocate at any point of a conversion. Free neighbors always
+   merge, even across the frontier, so I'm only told that there's no room if no gap is large enough,
+   on a side that could describe the block.
+6. If I keep stepping, the conversion ends, whatever is allocated, freed, resized or reallocated
+   meanwhile. None of those loses any progress. I can reverse it at any point, subject to rule 2.
 7. An address that isn't a live block's is refused, so a second free can't damage the heap.
+8. A resize succeeds exactly when its length is at most the block's longest length, so a live block
+   can always shrink.
+9. A resize or a reallocation that's refused changes nothing, not even the frontier.
 
 ## Other rules
 - While the target is binned, a block that it couldn't describe is refused with `:too_long`, even if
@@ -44,6 +31,19 @@
 - An allocation tries the bins before the chain, whichever way the conversion is going. If it has to
   search a bin, it searches the chain in step, and takes the first fit that either has. It converts
   no blocks.
+- `:no_room` only comes after a whole search, and each retry searches again.
+- A resized block has the size of a new block of that length. Growing takes bytes only from the
+  front of the free block just after it. Shrinking frees the spare bytes at once, and they merge
+  with a free block just after it, or else become a free block in its own layout.
+- If a resize changes a block's size, and the frontier lies between it and a free block just after
+  it, one of those two is first converted toward the target. No step's budget pays for that, and it
+  can finish a conversion. Nothing else is converted.
+- A resize is refused for the first reason that applies: `NotLive`, then `:too_long` if the target
+  can't describe the length, then `:cant_grow`. That last one means that too few bytes are free just
+  after the block, or that the layout that it's in at the call can't describe the length.
+- Warnings about misfits, and refusals to convert, go by a block's new length at once.
+- A reallocation that can't resize makes an ordinary allocation while the old block is still live,
+  and then an ordinary free. So the old block's own bytes never count as room for the new one.
 - A block can have a length of 0, and gets an address of its own. A budget of 0 does nothing.
 - A length or a budget that's negative or over 2^56, or a heap size that's out of range, is the
   caller's bug, and panics.
