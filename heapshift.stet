@@ -3,12 +3,12 @@
 
 pub module
 
-part conversion, proofs/budget, proofs/listing
+part conversion, resizing, proofs/budget, proofs/listing
 
 import ./arena { Arena, first_block }
 import ./bins { Bins, are_flags_right, bins_stay_sound, flags_stay_right }
 import ./chain { Chain, chain_stays_sound, count_too_small, first_in_list }
-import ./header { Header, granule }
+import ./header { Header, granule, header_size }
 import ./proofs/calls
 import ./proofs/changes { needed, no_holes }
 import ./proofs/frontier as sides

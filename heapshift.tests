@@ -55,6 +55,7 @@ test "an address that isn't a live block's is refused" {
   address = each(32, 0, 17, 64, -16, Int.min_value(), Int.max_value())
   expect heap.free(address) fails NotLive { address }
   expect heap.bytes(address) fails NotLive { address }
+  expect heap.longest_length(address) fails NotLive { address }
   expect heap.picture() == "C1 c1 C1"
 }
 
@@ -252,4 +253,28 @@ test "the other failures say what was wrong" {
     == "no free block is large enough, in a layout that can describe that length"
   expect "{AllocateError.too_long(:binned)}" == "a binned block holds at most 536870911 bytes"
   expect "{NotLive { address: 17 }}" == "no live block has the address 17"
+}
+
+test "the longest length counts a block's padding and the free block after it, but none before" {
+  var heap = full_heap(6, each(Layout.all))
+  for address in [16, 64, 80] { heap.free(address) }
+  expect [32, 48, 96].map(address => heap.longest_length(address)) == [12, 44, 12]
+}
+
+// The longest length of a small block at the start of a heap of 1 GiB, which is otherwise free.
+fn longest_midway(binned: Size, target: Layout) -> Size {
+  var heap = Heap.new(1 << 30, :chain)
+  block = heap.allocate(100)
+  heap.convert_to(:binned)
+  heap.step(binned)
+  heap.convert_to(target)
+  heap.longest_length(block)
+}
+
+// Both the block's own layout and the target have to describe it.
+test longest_midway {
+  0, :chain  => 1_073_741_804
+  1, :chain  => 536_870_911
+  0, :binned => 536_870_911
+  2, :binned => 536_870_911
 }

@@ -100,6 +100,18 @@ fn Trial.free(edit self, address: Int) {
   expect converted.is_empty() != (merged.holds(frontier - 1) and merged.holds(frontier))
 }
 
+// The bytes that are free just after an allocation.
+fn Trial.gap_after(self, allocation: Allocation) -> Int {
+  end = allocation.address + size_of(allocation.length)
+  @gaps().first_where(gap => gap.address == end)?.size else 0
+}
+
+fn Trial.can_resize(self, allocation: Allocation, length: Size) -> Bool {
+  can_describe(@target, length)
+    and can_describe(@layout_at(allocation.address), length)
+    and size_of(length) <= size_of(allocation.length) + @gap_after(allocation)
+}
+
 fn Trial.convert_to(edit self, layout: Layout) {
   before = @heap.blocks()
   if @misfits(layout).first() is some(misfit) {
@@ -136,6 +148,9 @@ fn Trial.check_live_blocks(self) {
     pattern = allocation.pattern()
     expect bytes.size == allocation.length
     expect bytes.starts_with(pattern) and bytes.ends_with(pattern)
+
+    longest = @heap.longest_length(allocation.address)
+    expect @can_resize(allocation, longest) and not @can_resize(allocation, longest + 1)
   }
 }
 
