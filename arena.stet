@@ -135,6 +135,13 @@ pub fn Arena.add_live(edit self, block: Size, value: Header) {
   @model = proof_only(before.with_header(block, value))
 }
 
+// Gives a live block another length, and leaves its bytes where they are. If its size changes, the
+// caller has to see to the bytes that it gains or gives up.
+pub fn Arena.set_length(edit self, block: Size, length: Size) {
+  value = @header(block).with_length(length)
+  store(edit @bytes, block - header_size, value.bits)
+}
+
 // Ends a live block's life. The caller has to make its bytes part of a free block.
 pub fn Arena.remove_live(edit self, block: Size) {
   proved require @model.blocks.is_live(block)

@@ -153,6 +153,20 @@ pub fn Bins.free(edit self, edit arena: Arena, block: Size) {
   proof flags_after_merge(was, arena.model, block)
 }
 
+// Resizes a live block into its own bytes and those of any free block just after it, which has to
+// be binned too. What's left of them becomes one free block.
+pub fn Bins.resize(edit self, edit arena: Arena, block: Size, length: Size) {
+  var end = block + arena.header(block).size()
+  if arena.header(end).is_free() { end += @remove(edit arena, end) }
+  arena.set_length(block, length)
+  rest = block + size_for(length)
+  if rest < end {
+    @insert(edit arena, rest, end - rest)
+  } else {
+    arena.set_follows_free(end, false)
+  }
+}
+
 // Makes a free block of this size, at the front of its bin.
 pub fn Bins.insert(edit self, edit arena: Arena, block: Int, size: BlockSize) {
   spec was = old arena.model

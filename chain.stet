@@ -129,6 +129,17 @@ pub fn Chain.free(edit self, edit arena: Arena, block: Size) {
   }
 }
 
+// Resizes a live block into its own bytes and those of any free block just after it, which has to
+// be in the chain too. What's left of them becomes one free block.
+pub fn Chain.resize(edit self, edit arena: Arena, block: Size, length: Size) {
+  before = free_block_before(arena, block)
+  var end = block + arena.header(block).size()
+  if arena.next_link(before) == end { end += @unlink_after(edit arena, before) }
+  arena.set_length(block, length)
+  rest = block + size_for(length)
+  if rest < end { @link_after(edit arena, before, rest, end - rest) }
+}
+
 // Returns the list entry whose link leads to a block of at least this size.
 fn Chain.find_before_fit(self, arena: Arena, size: Int) -> Size? {
   spec model = arena.model

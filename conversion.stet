@@ -129,7 +129,11 @@ fn Heap.frontier_splits_merge(self, block: Size) -> Bool {
   proved require @arena.model.blocks.is_live(block)
   claim result == sides.splits_merge(@arena.model.blocks, @frontier, block)
 
-  if block == @frontier { return @arena.follows_free(block) }
+  if block == @frontier { @arena.follows_free(block) } else { @frontier_splits_resize(block) }
+}
+
+// Whether the frontier is between a live block and a free one just after it.
+fn Heap.frontier_splits_resize(self, block: Size) -> Bool {
   block + @arena.header(block).size() == @frontier and @arena.header(@frontier).is_free()
 }
 

@@ -82,6 +82,14 @@ pub fn Header.size(self) -> Int {
   if @is_free() { Int(@bits) & ~(granule - 1) } else { size_for(@length()) }
 }
 
+// The same live header with another length, which its layout has to be able to describe.
+pub fn Header.with_length(self, length: Size) -> Header {
+  match @layout() {
+    :chain => Header.chain_live(length)
+    :binned => Header.binned_live(length, @follows_free())
+  }
+}
+
 // Whether this is a live binned block that comes just after a free one.
 pub fn Header.follows_free(self) -> Bool { (@bits & 7) == (follows_free_bit | binned_live_bit) }
 

@@ -8,7 +8,7 @@ part conversion, resizing, proofs/budget, proofs/listing
 import ./arena { Arena, first_block }
 import ./bins { Bins, are_flags_right, bins_stay_sound, flags_stay_right }
 import ./chain { Chain, chain_stays_sound, count_too_small, first_in_list }
-import ./header { Header, granule, header_size }
+import ./header { Header, granule, header_size, size_for }
 import ./proofs/calls
 import ./proofs/changes { needed, no_holes }
 import ./proofs/frontier as sides
@@ -31,6 +31,19 @@ AllocateError is Shown {
   fn text(self) -> Text {
     match self {
       :no_room => "no free block is large enough, in a layout that can describe that length"
+      :too_long(layout) => limit_text(layout)
+    }
+  }
+}
+
+// `cant_grow` means that too few bytes are free just after the block, or that the layout that it's
+// in couldn't describe the length.
+pub type ResizeError = cant_grow | too_long(Layout)
+
+ResizeError is Shown {
+  fn text(self) -> Text {
+    match self {
+      :cant_grow => "the block can't grow to that length where it is"
       :too_long(layout) => limit_text(layout)
     }
   }
@@ -72,7 +85,7 @@ pub type Heap {
   // A conversion never comes to a block that it can't convert.
   claim sides.can_describe_all(@target, @arena.model.blocks)
   // Only its owner can change a live block or end its life, whatever methods are added later.
-  claim every pub method except [free, bytes] {
+  claim every pub method except [free, bytes, resize] {
     every address: Address {
       (old self).held(address) is none or @held(address) == (old self).held(address)
     }

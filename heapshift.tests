@@ -56,6 +56,7 @@ test "an address that isn't a live block's is refused" {
   expect heap.free(address) fails NotLive { address }
   expect heap.bytes(address) fails NotLive { address }
   expect heap.longest_length(address) fails NotLive { address }
+  expect heap.resize(address, each(0, 1 << 56)) fails NotLive { address }
   expect heap.picture() == "C1 c1 C1"
 }
 
@@ -252,6 +253,8 @@ test "the other failures say what was wrong" {
   expect "{AllocateError.no_room}"
     == "no free block is large enough, in a layout that can describe that length"
   expect "{AllocateError.too_long(:binned)}" == "a binned block holds at most 536870911 bytes"
+  expect "{ResizeError.cant_grow}" == "the block can't grow to that length where it is"
+  expect "{ResizeError.too_long(:binned)}" == "a binned block holds at most 536870911 bytes"
   expect "{NotLive { address: 17 }}" == "no live block has the address 17"
 }
 
@@ -277,4 +280,100 @@ test longest_midway {
   1, :chain  => 536_870_911
   0, :binned => 536_870_911
   2, :binned => 536_870_911
+}
+
+// The address and the size of each block in one layout's free lists, in order of address.
+fn Heap.holes(self, layout: Layout) -> List<(Address, Size)> {
+  @free_blocks(layout).map(block => (block.address, block.size)).sorted()
+}
+
+test "a block grows until it fills the heap, and shrinks to nothing" {
+  layout = each(Layout.all)
+  var heap = Heap.new(1024, layout)
+  expect heap.allocate(5) == 16
+  heap.bytes(16).copy_from("hello")
+  expect heap.longest_length(16) == 1004
+
+  heap.resize(16, 100)
+  expect heap.bytes(16).size == 100 and heap.bytes(16).starts_with("hello")
+  expect heap.free_bytes(layout) == 896
+  expect heap.resize(16, 1005) fails :cant_grow
+  heap.resize(16, 1004)
+  expect heap.free_bytes(layout) == 0
+  heap.resize(16, 0)
+  expect heap.holes(layout) == [(32, 992)]
+}
+
+test "a resize at the frontier converts the free block after it, but only if its size changes" {
+  var heap = Heap.new(1024, :chain)
+  block = heap.allocate(100)
+  heap.convert_to(:binned)
+  heap.step(1)
+  expect heap.frontier == 128
+  heap.resize(block, 101)
+  expect heap.frontier == 128
+  expect heap.resize(block, 2000) fails :cant_grow
+  expect heap.frontier == 128
+
+  (length, hole) = each((200, (224, 800)), (10, (32, 992)))
+  heap.resize(block, length)
+  expect not heap.is_converting() and heap.holes(:binned) == [hole] and heap.holes(:chain) == []
+}
+
+test "on the way back, a resize at the frontier converts the block itself" {
+  var heap = Heap.new(1024, :binned)
+  a = heap.allocate(100)
+  b = heap.allocate(100)
+  heap.convert_to(:chain)
+  heap.step(1)
+  expect heap.frontier == 240
+  heap.resize(a, 10)
+  expect heap.holes(:binned) == [(32, 96)] and heap.frontier == 240
+  heap.resize(b, 200)
+  expect heap.frontier == 128 and heap.holes(:chain) == [(336, 688)]
+  expect heap.picture() == "B1 b6 C13 c43"
+}
+
+test "shrinking a misfit lets the upgrade start, and then it can't become one again" {
+  var heap = Heap.new(1 << 30, :chain)
+  expect heap.allocate(600 << 20) == 16
+  heap.resize(16, 536_870_912)
+  expect heap.convert_to(:binned) fails Misfit { address: 16, length: 536_870_912, layout: :binned }
+  heap.resize(16, 536_870_911)
+  expect heap.misfits(:binned) == []
+  heap.convert_to(:binned)
+  expect heap.longest_length(16) == 536_870_911
+  expect heap.resize(16, 536_870_912) fails :too_long(:binned)
+}
+
+// A block of 100 bytes at 16, in a binned heap of 1 GiB that has gone some way back to the chain.
+fn heap_going_back(budget: Size) -> Heap {
+  var heap = Heap.new(1 << 30, :binned)
+  _ = heap.allocate(100)
+  heap.convert_to(:chain)
+  heap.step(budget)
+  heap
+}
+
+test "on the way back, a block can't outgrow a binned header until it's converted" {
+  var heap = heap_going_back(1)
+  expect heap.frontier == 128 and heap.longest_length(16) == 536_870_911
+  expect heap.resize(16, 600 << 20) fails :cant_grow
+
+  heap = heap_going_back(2)
+  expect heap.longest_length(16) == 1_073_741_804
+  heap.resize(16, 600 << 20)
+  expect heap.misfits(:binned) == [Misfit { address: 16, length: 600 << 20, layout: :binned }]
+}
+
+// If a resize went through the block's bytes, this would fail by its time limit.
+test "a resize's time doesn't depend on either length" {
+  var heap = Heap.new(1 << 29, each(Layout.all))
+  block = heap.allocate(0)
+  for _ in 0..100_000 {
+    heap.resize(block, 500 << 20)
+    heap.resize(block, 1)
+  }
+
+  expect heap.bytes(block).size == 1
 }

@@ -71,9 +71,13 @@ fn Trial.allocate(edit self, length: Size) {
   }
 
   frontier = @heap.frontier
-  allocation = Allocation { address: @heap.allocate(length), length, seed: @next_seed }
+  @fill(@heap.allocate(length), length)
   expect @heap.frontier == frontier
+}
 
+// Writes a new pattern in a block, and lists it.
+fn Trial.fill(edit self, address: Int, length: Size) {
+  allocation = Allocation { address, length, seed: @next_seed }
   pattern = allocation.pattern()
   @heap.bytes(allocation.address)[..pattern.size].copy_from(pattern)
   @heap.bytes(allocation.address)[length - pattern.size..].copy_from(pattern)
@@ -110,6 +114,43 @@ fn Trial.can_resize(self, allocation: Allocation, length: Size) -> Bool {
   can_describe(@target, length)
     and can_describe(@layout_at(allocation.address), length)
     and size_of(length) <= size_of(allocation.length) + @gap_after(allocation)
+}
+
+// Where the frontier has to be after a resize.
+fn Trial.frontier_after(self, allocation: Allocation, length: Size) -> Int {
+  (size, gap) = (size_of(allocation.length), @gap_after(allocation))
+  is_between = gap > 0 and @heap.frontier == allocation.address + size
+  if size_of(length) == size or not is_between { return @heap.frontier }
+  if @target == :binned { @heap.frontier + gap } else { allocation.address }
+}
+
+// The block at this address has this length, and as much of an earlier pattern as fits in it.
+fn Trial.check_kept(self, was: Allocation, address: Int, length: Size) {
+  (bytes, pattern) = (@heap.bytes(address), was.pattern())
+  expect bytes.size == length and bytes.starts_with(pattern.first_items(length))
+  expect length < was.length or bytes[..was.length].ends_with(pattern)
+}
+
+fn Trial.resize(edit self, index: Int, length: Size) {
+  was = @allocations[index]
+  (before, layout) = (@heap.blocks(), @target)
+  if not @can_resize(was, length) {
+    if can_describe(layout, length) {
+      expect @heap.resize(was.address, length) fails :cant_grow
+    } else {
+      expect @heap.resize(was.address, length) fails :too_long(layout)
+    }
+
+    expect @heap.blocks() == before
+    return
+  }
+
+  frontier = @frontier_after(was, length)
+  @heap.resize(was.address, length)
+  expect @heap.frontier == frontier
+  @check_kept(was, was.address, length)
+  _ = @allocations.remove(index)
+  @fill(was.address, length)
 }
 
 fn Trial.convert_to(edit self, layout: Layout) {
@@ -173,11 +214,26 @@ fn Trial.check_frontier(self) {
   expect @heap.is_converting() == not unconverted.is_empty()
 }
 
+// These lengths are just around the multiples of 256 MiB.
+fn huge_length(n: u8) -> Size { ((Int(n) % 4 + 1) << 28) + Int(n) / 4 - 40 }
+
+type NewLength = small(u8) | huge(u8) | longest | past_longest
+
+fn Trial.length_for(self, index: Int, wanted: NewLength) -> Size {
+  match wanted {
+    :small(length) => length
+    :huge(n) => huge_length(n)
+    :longest => @heap.longest_length(@allocations[index].address)
+    :past_longest => @heap.longest_length(@allocations[index].address) + 1
+  }
+}
+
 type Call =
   | allocate(u8)
   | allocate_huge(u8)
   | free(u8)
   | free_address(u8)
+  | resize(u8, NewLength)
   | convert_to(Layout)
   | step(u8)
 
@@ -185,12 +241,15 @@ fn Trial.call(edit self, call: Call) {
   unconverted_before = @heap.unconverted_bytes()
   match call {
     :allocate(length) => @allocate(length)
-    // These lengths are just around the multiples of 256 MiB.
-    :allocate_huge(n) => @allocate(((Int(n) % 4 + 1) << 28) + Int(n) / 4 - 40)
+    :allocate_huge(n) => @allocate(huge_length(n))
     :free(pick) => if not @allocations.is_empty() {
       @free(@allocations[Int(pick) % @allocations.size].address)
     }
     :free_address(n) => @free(Int(n) * 8)
+    :resize(pick, wanted) => if not @allocations.is_empty() {
+      index = Int(pick) % @allocations.size
+      @resize(index, @length_for(index, wanted))
+    }
     :convert_to(layout) => @convert_to(layout)
     :step(budget) => @step(budget)
   }
@@ -207,14 +266,26 @@ test "the rules hold after any calls" (layout: Layout, calls: List<Call>) {
   for call in calls { trial.call(call) }
 }
 
+fn random_length(edit rng: random.Rng) -> NewLength {
+  n = u8(rng.below(256))
+  match rng.below(8) {
+    0..=3 => :small(n / 4)
+    4 => :small(n)
+    5 => :huge(n)
+    6 => :longest
+    else => :past_longest
+  }
+}
+
 fn random_call(edit rng: random.Rng) -> Call {
   n = u8(rng.below(256))
-  match rng.below(13) {
+  match rng.below(16) {
     0..=3 => :allocate(n / 8)
     4 => :allocate(n)
     5..=8 => :free(n)
     9 => :convert_to(if n < 128 { :binned } else { :chain })
     10..=11 => :step(n % 5)
+    12..=14 => :resize(n, random_length(edit rng))
     else => :free_address(n)
   }
 }
@@ -222,39 +293,58 @@ fn random_call(edit rng: random.Rng) -> Call {
 // Generated lists are short, and seldom fill a heap or break it into many pieces.
 test "the rules hold through a long run" (layout: Layout, seed: u32) {
   var trial = Trial.new(1024, layout), rng = random.new(seed)
-  for _ in 0..300 { trial.call(random_call(edit rng)) }
+  for _ in 0..400 { trial.call(random_call(edit rng)) }
 }
 
 test "the rules hold in the largest heap, with huge blocks" (layout: Layout, seed: u32) {
   var trial = Trial.new(1 << 31, layout), rng = random.new(seed)
-  for _ in 0..100 {
+  for _ in 0..125 {
     trial.call(
       if rng.chance(0.25) { :allocate_huge(u8(rng.below(256))) } else { random_call(edit rng) }
     )
   }
 }
 
-// Merges at the frontier have many cases, so this tries them all in a heap of five blocks: any of
-// them free, the frontier anywhere, either direction, and then any block freed.
-test "the rules hold for every free in a small heap" {
-  var trial = Trial.new(96, :chain)
-  for _ in 0..5 { trial.allocate(12) }
+// Merges at the frontier have many cases, so this makes them all in a heap of five blocks: any of
+// them free, the frontier anywhere, and either direction.
+fn each_small_heap(block_size: Size) -> Trial {
+  var trial = Trial.new(16 + 5 * block_size, :chain)
+  for _ in 0..5 { trial.allocate(block_size - 4) }
   holes = each(0..32)
   for index in 0..5 {
-    if ((holes >> index) & 1) == 1 { trial.free(16 + 16 * index) }
+    if ((holes >> index) & 1) == 1 { trial.free(16 + block_size * index) }
   }
 
   trial.convert_to(:binned)
   trial.step(each(0..=5))
   trial.convert_to(each(Layout.all))
-  for index in 0..trial.allocations.size {
-    var branch = copy trial
-    branch.call(:free(u8(index)))
-    branch.call(:step(5))
-    expect not branch.heap.is_converting()
+  trial
+}
 
-    // Freeing the rest follows every tag, flag and link that the merge left.
-    while not branch.allocations.is_empty() { branch.call(:free(255)) }
+// Makes a call in a copy of the heap, which then has at most this many blocks.
+fn Trial.try_call(self, call: Call, blocks: u8) {
+  var branch = copy self
+  branch.call(call)
+  branch.call(:step(blocks))
+  expect not branch.heap.is_converting()
+
+  // Freeing the rest follows every tag, flag and link that the call left.
+  while not branch.allocations.is_empty() { branch.call(:free(255)) }
+}
+
+test "the rules hold for every free in a small heap" {
+  trial = each_small_heap(16)
+  for index in 0..trial.allocations.size { trial.try_call(:free(u8(index)), 5) }
+}
+
+// For a block of 32 bytes, these shrink it, keep its size, and take part, all and too much of a
+// gap.
+const new_lengths: List<NewLength> = [:small(12), :small(13), :small(29), :longest, :past_longest]
+
+test "the rules hold for every resize in a small heap" {
+  trial = each_small_heap(32)
+  for index in 0..trial.allocations.size {
+    for wanted in new_lengths { trial.try_call(:resize(u8(index), wanted), 6) }
   }
 }
 
