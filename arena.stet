@@ -51,7 +51,8 @@ pub spec fn worked_at_most(reads: Int, writes: Int, searches: Int) -> Bool {
     and BitTree.last_before.calls.size <= searches
 }
 
-// All of the heap's own reads and writes go through these two, so that claims can count them.
+// The heap reads and writes every header, link and tag through these two, so that claims can count
+// them.
 fn load(bytes: [u8], at: Int) -> u32 {
   proved require 0 <= at <= bytes.size - 4 <= max_heap_size
   claim result == word(bytes, at)
@@ -182,6 +183,11 @@ pub fn Arena.set_follows_free(edit self, block: Int, follows_free: Bool) {
 // Lends what the live block at this address holds, if there is one.
 pub fn Arena.contents(self, address: Int) -> edit [u8]? {
   if @is_live(address) { @bytes[address..address + @length_of(address)] } else { none }
+}
+
+// Copies all that one live block holds to the start of another, which is at least as long.
+pub fn Arena.copy_contents(edit self, from: Int, to: Int) {
+  @bytes.copy_items(from, to, @length_of(from))
 }
 
 fn Arena.length_of(self, block: Int) -> Size {

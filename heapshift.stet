@@ -85,7 +85,7 @@ pub type Heap {
   // A conversion never comes to a block that it can't convert.
   claim sides.can_describe_all(@target, @arena.model.blocks)
   // Only its owner can change a live block or end its life, whatever methods are added later.
-  claim every pub method except [free, bytes, resize] {
+  claim every pub method except [free, bytes, resize, reallocate] {
     every address: Address {
       (old self).held(address) is none or @held(address) == (old self).held(address)
     }

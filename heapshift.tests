@@ -56,7 +56,9 @@ test "an address that isn't a live block's is refused" {
   expect heap.free(address) fails NotLive { address }
   expect heap.bytes(address) fails NotLive { address }
   expect heap.longest_length(address) fails NotLive { address }
-  expect heap.resize(address, each(0, 1 << 56)) fails NotLive { address }
+  length = each(0, 1 << 56)
+  expect heap.resize(address, length) fails NotLive { address }
+  expect heap.reallocate(address, length) fails NotLive { address }
   expect heap.picture() == "C1 c1 C1"
 }
 
@@ -344,6 +346,7 @@ test "shrinking a misfit lets the upgrade start, and then it can't become one ag
   heap.convert_to(:binned)
   expect heap.longest_length(16) == 536_870_911
   expect heap.resize(16, 536_870_912) fails :too_long(:binned)
+  expect heap.reallocate(16, 536_870_912) fails :too_long(:binned)
 }
 
 // A block of 100 bytes at 16, in a binned heap of 1 GiB that has gone some way back to the chain.
@@ -376,4 +379,53 @@ test "a resize's time doesn't depend on either length" {
   }
 
   expect heap.bytes(block).size == 1
+}
+
+// No two of the first 256 bytes are the same, so a copy that's out of place would show.
+fn counting(length: Size) -> List<u8> { List.filled_by(length, index => u8.wrap(index + 1)) }
+
+test "a block that can't grow is reallocated elsewhere, if there's room while it's still live" {
+  layout = each(Layout.all)
+  var heap = Heap.new(1024, layout)
+  (a, b, c) = (heap.allocate(100), heap.allocate(100), heap.allocate(100))
+  expect (a, b, c) == (16, 128, 240)
+  heap.free(a)
+  expect heap.longest_length(b) == 108
+  expect heap.resize(b, 109) fails :cant_grow
+  heap.resize(b, 108)
+  heap.bytes(b).copy_from(counting(108))
+
+  expect heap.reallocate(b, 200) == 352
+  expect heap.bytes(352).size == 200 and heap.bytes(352).starts_with(counting(108))
+  expect heap.holes(layout) == [(16, 224), (560, 464)]
+  expect heap.longest_length(128) fails NotLive { address: 128 }
+  expect heap.resize(128, 1) fails NotLive { address: 128 }
+  expect heap.reallocate(128, 1) fails NotLive { address: 128 }
+
+  before = heap.blocks()
+  expect heap.reallocate(c, 500) fails :no_room
+  expect heap.blocks() == before and heap.holes(layout) == [(16, 224), (560, 464)]
+}
+
+test "on the way back, a block that outgrows a binned header is reallocated in the chain" {
+  var heap = heap_going_back(1)
+  heap.bytes(16).copy_from(counting(100))
+  expect heap.reallocate(16, 600 << 20) == 128
+  expect heap.bytes(128).starts_with(counting(100))
+  expect heap.holes(:binned) == [(16, 112)] and heap.frontier == 128
+  expect heap.convert_to(:binned) fails Misfit { address: 128, .. }
+}
+
+test "a reallocation that finds no room on the way back succeeds after more steps" {
+  var heap = heap_going_back(0)
+  expect heap.reallocate(16, 600 << 20) fails :no_room
+  heap.step(2)
+  expect heap.reallocate(16, 600 << 20) == 16
+}
+
+test "a table that fills most of its heap grows a byte at a time, and never moves" {
+  var heap = Heap.new(1 << 29, :binned)
+  expect heap.allocate(300 << 20) == 16
+  for added in 1..=1_000_000 { expect heap.reallocate(16, (300 << 20) + added) == 16 }
+  expect heap.bytes(16).size == (300 << 20) + 1_000_000
 }

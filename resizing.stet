@@ -18,7 +18,25 @@ pub fn Heap.resize(edit self, address: Address, length: Size) fails NotLive | Re
   longest = @longest_length(address)
   if length > @target.max_length { fail ResizeError.too_long(@target) }
   if length > longest { fail ResizeError.cant_grow }
+  @resize_in_place(address, length)
+}
 
+// Resizes a live block if it can, and otherwise moves its bytes to a new block of this length and
+// frees it. Returns the address that the bytes now have.
+pub fn Heap.reallocate(edit self, address: Address, length: Size) -> Address
+    fails NotLive | AllocateError {
+  if length <= @longest_length(address) {
+    @resize_in_place(address, length)
+    return address
+  }
+
+  moved = @allocate(length)
+  @arena.copy_contents(address, moved)
+  @free(address)
+  moved
+}
+
+fn Heap.resize_in_place(edit self, address: Size, length: Size) {
   if size_for(length) == @arena.header(address).size() {
     @arena.set_length(address, length)
     return

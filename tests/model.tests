@@ -54,6 +54,10 @@ fn Trial.misfits(self, layout: Layout) -> List<Misfit> {
   misfits.sorted_by(misfit => misfit.address)
 }
 
+fn Trial.has_room(self, length: Size) -> Bool {
+  @gaps().any(gap => gap.size >= size_of(length) and can_describe(@layout_at(gap.address), length))
+}
+
 fn Trial.allocate(edit self, length: Size) {
   layout = @target
   if not can_describe(layout, length) {
@@ -61,11 +65,7 @@ fn Trial.allocate(edit self, length: Size) {
     return
   }
 
-  has_room = @gaps().any(gap => {
-    gap.size >= size_of(length) and can_describe(@layout_at(gap.address), length)
-  })
-
-  if not has_room {
+  if not @has_room(length) {
     expect @heap.allocate(length) fails :no_room
     return
   }
@@ -153,6 +153,35 @@ fn Trial.resize(edit self, index: Int, length: Size) {
   @fill(was.address, length)
 }
 
+fn Trial.reallocate(edit self, index: Int, length: Size) {
+  was = @allocations[index]
+  (before, layout) = (@heap.blocks(), @target)
+  stays = @can_resize(was, length)
+  if not can_describe(layout, length) {
+    expect @heap.reallocate(was.address, length) fails :too_long(layout)
+    expect @heap.blocks() == before
+    return
+  }
+
+  if not stays and not @has_room(length) {
+    expect @heap.reallocate(was.address, length) fails :no_room
+    expect @heap.blocks() == before
+    return
+  }
+
+  (gaps, frontier) = (@gaps(), @frontier_after(was, length))
+  address = @heap.reallocate(was.address, length)
+  if stays {
+    expect address == was.address and @heap.frontier == frontier
+  } else {
+    expect gaps.any(gap => gap.address == address and gap.size >= size_of(length))
+  }
+
+  @check_kept(was, address, length)
+  _ = @allocations.remove(index)
+  @fill(address, length)
+}
+
 fn Trial.convert_to(edit self, layout: Layout) {
   before = @heap.blocks()
   if @misfits(layout).first() is some(misfit) {
@@ -234,6 +263,7 @@ type Call =
   | free(u8)
   | free_address(u8)
   | resize(u8, NewLength)
+  | reallocate(u8, NewLength)
   | convert_to(Layout)
   | step(u8)
 
@@ -249,6 +279,10 @@ fn Trial.call(edit self, call: Call) {
     :resize(pick, wanted) => if not @allocations.is_empty() {
       index = Int(pick) % @allocations.size
       @resize(index, @length_for(index, wanted))
+    }
+    :reallocate(pick, wanted) => if not @allocations.is_empty() {
+      index = Int(pick) % @allocations.size
+      @reallocate(index, @length_for(index, wanted))
     }
     :convert_to(layout) => @convert_to(layout)
     :step(budget) => @step(budget)
@@ -279,13 +313,14 @@ fn random_length(edit rng: random.Rng) -> NewLength {
 
 fn random_call(edit rng: random.Rng) -> Call {
   n = u8(rng.below(256))
-  match rng.below(16) {
+  match rng.below(17) {
     0..=3 => :allocate(n / 8)
     4 => :allocate(n)
     5..=8 => :free(n)
     9 => :convert_to(if n < 128 { :binned } else { :chain })
     10..=11 => :step(n % 5)
-    12..=14 => :resize(n, random_length(edit rng))
+    12..=13 => :resize(n, random_length(edit rng))
+    14..=15 => :reallocate(n, random_length(edit rng))
     else => :free_address(n)
   }
 }
@@ -298,7 +333,7 @@ test "the rules hold through a long run" (layout: Layout, seed: u32) {
 
 test "the rules hold in the largest heap, with huge blocks" (layout: Layout, seed: u32) {
   var trial = Trial.new(1 << 31, layout), rng = random.new(seed)
-  for _ in 0..125 {
+  for _ in 0..135 {
     trial.call(
       if rng.chance(0.25) { :allocate_huge(u8(rng.below(256))) } else { random_call(edit rng) }
     )
@@ -371,4 +406,29 @@ test "the only hole that fits is found, however many smaller ones come first" {
   trial.allocate(524)
   expect trial.allocations.count(allocation => allocation.length > 0) == 1
   trial.check_free_blocks()
+}
+
+test "a reallocation in a small heap is a resize, or else an allocation and then a free" {
+  trial = each_small_heap(32)
+  for index, allocation in trial.allocations {
+    for wanted in new_lengths {
+      trial.try_call(:reallocate(u8(index), wanted), 6)
+
+      length = trial.length_for(index, wanted)
+      var plain = copy trial.heap, heap = copy trial.heap
+      expected = reallocate_plainly(edit plain, allocation.address, length)
+      expect (heap.reallocate(allocation.address, length) catch _ { none }) == expected
+      expect heap.blocks() == plain.blocks()
+    }
+  }
+}
+
+fn reallocate_plainly(edit heap: Heap, address: Int, length: Size) -> Int? {
+  heap.resize(address, length) catch :cant_grow {
+    moved = heap.allocate(length) catch :no_room { return none }
+    heap.free(address)
+    return moved
+  }
+
+  address
 }
