@@ -9,6 +9,7 @@ part proofs/arena
 
 import ./bit_tree { BitTree }
 import ./header { Header, granule, header_size, max_heap_size }
+import ./proofs/changes { resized_shape }
 import ./proofs/model { Blocks, Links, Model, shape_of }
 
 // Stands for no block in a link. The reserved bytes are here, so its own links can be written.
@@ -41,6 +42,16 @@ pub spec fn Arena.holds_same(self, before: Arena) -> Bool {
 
 pub spec fn Arena.holds_same_except(self, before: Arena, changed: Int) -> Bool {
   every block: Int { block == changed or @held(block) == before.held(block) }
+}
+
+// These contents have this length, and the earlier ones' bytes up to the shorter of the two.
+pub spec fn is_resized(before: [u8]?, after: [u8]?, length: Int) -> Bool {
+  opaque
+
+  before is some(was)
+    and after is some(now)
+    and now.size == length
+    and every at in 0..min(was.size, length) { now[at] == was[at] }
 }
 
 // A call has read and written at most this many words, and searched the index this often. Claims
@@ -139,8 +150,22 @@ pub fn Arena.add_live(edit self, block: Size, value: Header) {
 // Gives a live block another length, and leaves its bytes where they are. If its size changes, the
 // caller has to see to the bytes that it gains or gives up.
 pub fn Arena.set_length(edit self, block: Size, length: Size) {
+  spec before = old @model
+  spec shape = resized_shape(before.blocks, block, length)
+  proved require before.blocks.is_live(block) and length <= shape.layout.max_length
+  proved require before.blocks.has_room(block, shape)
+  claim identical(@model, before.with_block(block, shape, before.flagged.has(block)))
+  claim @holds_same_except(old self, block)
+  claim is_resized((old self).held(block), @held(block), length)
+  claim if succeeds { worked_at_most(reads: 1, writes: 1, searches: 0) }
+  claim never panics
+
   value = @header(block).with_length(length)
+  prove shape_of(value) == shape
   store(edit @bytes, block - header_size, value.bits)
+  proof contents_stay(old @bytes, @bytes, before.blocks, block - header_size)
+  proof writing_a_header(old @bytes, @bytes, before, block, value)
+  @model = proof_only(before.with_header(block, value))
 }
 
 // Ends a live block's life. The caller has to make its bytes part of a free block.
@@ -187,7 +212,15 @@ pub fn Arena.contents(self, address: Int) -> edit [u8]? {
 
 // Copies all that one live block holds to the start of another, which is at least as long.
 pub fn Arena.copy_contents(edit self, from: Int, to: Int) {
+  spec blocks = old @model.blocks
+  spec length = blocks.shape(to).length
+  proved require blocks.is_live(from) and blocks.is_live(to) and blocks.shape(from).length <= length
+  claim identical(@model, old @model) and @holds_same_except(old self, to)
+  claim is_resized((old self).held(from), @held(to), length)
+  claim never panics
+
   @bytes.copy_items(from, to, @length_of(from))
+  proof writing_contents(old @bytes, @bytes, @model, to)
 }
 
 fn Arena.length_of(self, block: Int) -> Size {

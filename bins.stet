@@ -4,7 +4,7 @@
 
 part proofs/bins, proofs/flags
 
-import ./arena { Arena, first_block, nowhere, worked_at_most }
+import ./arena { Arena, first_block, is_resized, nowhere, worked_at_most }
 import ./chain { Chain, count_too_small }
 import ./header { BlockSize, Header, Layout, granule, max_heap_size, size_for }
 import ./proofs/model { Blocks, Links, Model, free_shape, no_free_bytes, rest_of_list, shape_of }
@@ -156,15 +156,37 @@ pub fn Bins.free(edit self, edit arena: Arena, block: Size) {
 // Resizes a live block into its own bytes and those of any free block just after it, which has to
 // be binned too. What's left of them becomes one free block.
 pub fn Bins.resize(edit self, edit arena: Arena, block: Size, length: Size) {
+  spec was = old arena.model
+  proved require @is_sound(was) and are_flags_right(was) and was.blocks.is_settled()
+  proved require changes.can_resize_in(was.blocks, :binned, block, length)
+  claim changes.is_resize(was.blocks, arena.model.blocks, block, length)
+  claim @is_sound(arena.model) and are_flags_right(arena.model)
+  claim arena.model.keeps_lists(was, :chain) and arena.holds_same_except(old arena, block)
+  claim is_resized((old arena).held(block), arena.held(block), length)
+  claim if succeeds { worked_at_most(reads: 7, writes: 9, searches: 0) }
+  claim never panics
+
+  prove was.blocks.is_boundary(was.blocks.after(block))
   var end = block + arena.header(block).size()
   if arena.header(end).is_free() { end += @remove(edit arena, end) }
+
+  spec cleared = arena.model
+  prove end == changes.merged_end(was.blocks, block)
+  proof changes.resizing(was.blocks, cleared.blocks, block, length)
   arena.set_length(block, length)
+
+  spec resized = arena.model
+  proof bins_stay_sound(self, cleared, resized)
   rest = block + size_for(length)
+  prove rest == block + needed(length)
   if rest < end {
     @insert(edit arena, rest, end - rest)
   } else {
     arena.set_follows_free(end, false)
+    proof bins_stay_sound(self, resized, arena.model)
   }
+
+  proof flags_after_resize(was, arena.model, block, length)
 }
 
 // Makes a free block of this size, at the front of its bin.

@@ -5,7 +5,7 @@
 
 part proofs/chain
 
-import ./arena { Arena, first_block, nowhere, worked_at_most }
+import ./arena { Arena, first_block, is_resized, nowhere, worked_at_most }
 import ./header { Header, size_for }
 import ./proofs/changes { can_merge, has_fit, is_allocation, is_merge, needed }
 import ./proofs/model { Blocks, Model, free_shape, no_free_bytes, rest_of_list, shape_of }
@@ -132,11 +132,32 @@ pub fn Chain.free(edit self, edit arena: Arena, block: Size) {
 // Resizes a live block into its own bytes and those of any free block just after it, which has to
 // be in the chain too. What's left of them becomes one free block.
 pub fn Chain.resize(edit self, edit arena: Arena, block: Size, length: Size) {
+  spec was = old arena.model
+  proved require @is_sound(was) and was.blocks.is_settled() and is_chain_last(was.blocks)
+  proved require changes.can_resize_in(was.blocks, :chain, block, length)
+  claim changes.is_resize(was.blocks, arena.model.blocks, block, length)
+  claim @is_sound(arena.model) and arena.model.keeps_binned(was)
+  claim arena.holds_same_except(old arena, block)
+  claim is_resized((old arena).held(block), arena.held(block), length)
+  claim if succeeds and is_before_list(was.blocks, block) {
+    worked_at_most(reads: 8, writes: 5, searches: 0)
+  }
+
+  claim never panics
+
   before = free_block_before(arena, block)
+  proof next_in_list(was, before, block)
   var end = block + arena.header(block).size()
   if arena.next_link(before) == end { end += @unlink_after(edit arena, before) }
+
+  spec cleared = arena.model
+  prove end == changes.merged_end(was.blocks, block)
+  prove goes_after(cleared, before, end - 1)
+  proof changes.resizing(was.blocks, cleared.blocks, block, length)
   arena.set_length(block, length)
+  proof chain_stays_sound(self, cleared, arena.model)
   rest = block + size_for(length)
+  prove rest == block + needed(length)
   if rest < end { @link_after(edit arena, before, rest, end - rest) }
 }
 
@@ -208,6 +229,10 @@ fn free_block_before(arena: Arena, block: Size) -> Size {
   proved require is_chained(model) and model.blocks.is_settled() and is_chain_last(model.blocks)
   proved require model.blocks.is_live(block)
   claim goes_after(model, result, block)
+  claim if succeeds and is_before_list(model.blocks, block) {
+    worked_at_most(reads: 1, writes: 0, searches: 0)
+  }
+
   claim never panics
   claim terminates
 
@@ -216,6 +241,10 @@ fn free_block_before(arena: Arena, block: Size) -> Size {
     invariant is_entry(model.blocks, entry) and entry < block
     invariant model.blocks.has(behind) and behind <= block
     invariant every passed in behind..block { not model.blocks.is_free(passed) }
+    invariant if is_before_list(model.blocks, block) {
+      worked_at_most(reads: 0, writes: 0, searches: 0)
+    }
+
     decreases behind
 
     next = arena.next_link(entry)

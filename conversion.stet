@@ -134,6 +134,10 @@ fn Heap.frontier_splits_merge(self, block: Size) -> Bool {
 
 // Whether the frontier is between a live block and a free one just after it.
 fn Heap.frontier_splits_resize(self, block: Size) -> Bool {
+  proved require @arena.model.blocks.is_live(block)
+  claim result == sides.splits_resize(@arena.model.blocks, @frontier, block)
+  claim if succeeds { arena.worked_at_most(reads: 2, writes: 0, searches: 0) }
+
   block + @arena.header(block).size() == @frontier and @arena.header(@frontier).is_free()
 }
 

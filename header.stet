@@ -84,6 +84,10 @@ pub fn Header.size(self) -> Int {
 
 // The same live header with another length, which its layout has to be able to describe.
 pub fn Header.with_length(self, length: Size) -> Header {
+  require not @is_free() and length <= @layout().max_length
+  claim not result.is_free() and result.layout() == @layout() and result.length() == length
+  claim result.size() == size_for(length) and result.follows_free() == @follows_free()
+
   match @layout() {
     :chain => Header.chain_live(length)
     :binned => Header.binned_live(length, @follows_free())

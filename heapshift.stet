@@ -110,6 +110,13 @@ pub spec fn Heap.has_room_at(self, address: Address, length: Size) -> Bool {
   calls.is_gap(@arena.model.blocks, address, needed(length))
 }
 
+// There's no gap for a block of this length, on a side that could describe it.
+pub spec fn Heap.has_no_room(self, length: Size) -> Bool {
+  every address: Address {
+    if @has_room_at(address, length) { address < @frontier and length > Layout.binned.max_length }
+  }
+}
+
 // An empty heap. Its size is rounded down to a multiple of 16, and 16 of those bytes are reserved.
 pub fn Heap.new(size: HeapSize, layout: Layout) -> Heap {
   claim every address: Address { result.held(address) is none }
@@ -149,15 +156,7 @@ pub fn Heap.allocate(edit self, length: Size) -> Address fails AllocateError {
   claim if succeeds { (old self).held(result) is none } else { identical(self, old self) }
   claim (fails :too_long(_)) == (length > old @target.max_length)
   claim if fails :too_long(layout) { layout == @target }
-
-  // It's only refused for lack of room if there's no gap on a side that could describe it.
-  claim if fails :no_room {
-    every address: Address {
-      if (old self).has_room_at(address, length) {
-        address < @frontier and length > Layout.binned.max_length
-      }
-    }
-  }
+  claim if fails :no_room { (old self).has_no_room(length) }
 
   // While the chain has room, nothing in the bins can slow it down. Its work depends only on how
   // many of the chain's own free blocks are too small.

@@ -139,3 +139,30 @@ proof fn owners_writes_are_harmless(before: [u8], after: [u8], model: Model, blo
 
   if same_outside(before, after, block, end) { other_words_stay(before, after, block, end) }
 }
+
+// A write inside one live block's contents spares the heap's own words, and every other block.
+proof fn writing_contents(before: [u8], after: [u8], model: Model, block: Int) {
+  spec end = block + lent_length(model, block)
+
+  require before.size == model.blocks.end and agrees(before, model) and model.blocks.is_live(block)
+  require same_outside(before, after, block, end)
+
+  claim agrees(after, model)
+  claim every other: Int {
+    other == block
+      or contents_at(after, model.blocks, other) == contents_at(before, model.blocks, other)
+  }
+
+  owners_writes_are_harmless(before, after, model, block)
+}
+
+// A live header only records a length, so every block of one length has the same size.
+pub proof fn size_follows_length(arena: Arena, block: Int) {
+  spec blocks = arena.model.blocks
+
+  require blocks.is_live(block)
+
+  claim blocks.size(block) == changes.needed(blocks.shape(block).length)
+
+  prove shape_of(header_at(arena.bytes, block)) == blocks.shape(block)
+}

@@ -33,6 +33,11 @@ spec fn goes_after(model: Model, entry: Int, block: Int) -> Bool {
     and (model.nexts.of(entry) == nowhere or block < model.nexts.of(entry))
 }
 
+// None of the chain's free blocks is below this address.
+pub spec fn is_before_list(blocks: Blocks, address: Int) -> Bool {
+  every other in 0..address { not blocks.is_free_in(:chain, other) }
+}
+
 // No binned free block comes after one of the chain's.
 pub spec fn is_chain_last(blocks: Blocks) -> Bool {
   opaque
@@ -156,6 +161,20 @@ proof fn neighbors_in_list(model: Model, before: Int, block: Int) {
     == if before != nowhere and blocks.after(before) == block { before } else { block }
 
   if block > first_block { changes.no_holes(blocks, block) }
+}
+
+// A free block just after a live one is the next in the list, and the one after that is past them.
+proof fn next_in_list(model: Model, before: Int, block: Int) {
+  spec blocks = model.blocks
+  spec next = blocks.after(block)
+
+  require is_chained(model) and goes_after(model, before, block) and blocks.is_live(block)
+
+  claim (model.nexts.of(before) == next) == blocks.is_free_in(:chain, next)
+  claim model.nexts.of(before) == nowhere or next <= model.nexts.of(before)
+  claim if blocks.is_free_in(:chain, next) {
+    model.nexts.of(next) == nowhere or blocks.after(next) <= model.nexts.of(next)
+  }
 }
 
 // Following the list from one of its blocks visits that one and each later one, once.

@@ -1,4 +1,4 @@
-// What allocating and freeing do to the blocks, in either layout.
+// What allocating, freeing and resizing do to the blocks, in either layout.
 
 import ../header { Layout, granule, header_size }
 import ./model { Blocks, Shape, free_shape }
@@ -123,6 +123,71 @@ pub proof fn merging(was: Blocks, cleared: Blocks, block: Int) {
   claim is_merge(was, cleared.with_block(start, merged), block)
 
   if block > granule { no_holes(was, block) }
+}
+
+pub spec fn resized_shape(blocks: Blocks, block: Int, length: Size) -> Shape {
+  Shape { size: needed(length), length, layout: blocks.shape(block).layout, is_free: false }
+}
+
+// The block is live in this layout, as is any free one just after it, and the two of them have room
+// for this length.
+pub spec fn can_resize_in(blocks: Blocks, layout: Layout, block: Int, length: Size) -> Bool {
+  next = blocks.after(block)
+  blocks.is_live_in(layout, block)
+    and (not blocks.is_free(next) or blocks.is_free_in(layout, next))
+    and block + needed(length) <= merged_end(blocks, block)
+    and length <= layout.max_length
+}
+
+// A live block has a new length. What's left of it and of any free block after it is one free
+// block.
+pub spec fn is_resize(before: Blocks, after: Blocks, block: Int, length: Size) -> Bool {
+  opaque
+
+  rest = block + needed(length)
+  end = merged_end(before, block)
+  after.end == before.end
+    and after.has(block)
+    and after.shape(block) == resized_shape(before, block, length)
+    and (rest == end
+      or (after.is_free_in(before.shape(block).layout, rest) and after.after(rest) == end))
+    and every other: Int {
+      block <= other < end or after.shapes.get(other) == before.shapes.get(other)
+    }
+}
+
+// Once any free block after it is out of the way, there's room for the resized block and the rest.
+pub proof fn resizing(was: Blocks, cleared: Blocks, block: Int, length: Size) {
+  spec next = was.after(block)
+  spec live = resized_shape(was, block, length)
+  spec rest = block + live.size
+  spec spare = free_shape(live.layout, merged_end(was, block) - rest)
+
+  require was.is_settled() and was.is_live(block) and spare.size >= 0
+  require identical(cleared, if was.is_free(next) { was.without(next) } else { was })
+
+  claim was.is_boundary(next) and cleared.is_boundary(merged_end(was, block))
+  claim cleared.has_room(block, live)
+  claim if spare.size > 0 {
+    resized = cleared.with_block(block, live)
+    resized.has_room(rest, spare)
+      and not resized.has(rest)
+      and is_resize(was, resized.with_block(rest, spare), block, length)
+  } else {
+    is_resize(was, cleared.with_block(block, live), block, length)
+  }
+
+  end = merged_end(was, block)
+  prove was.is_boundary(next) and was.is_boundary(end)
+  prove end % granule == 0 and end <= was.end
+  prove rest % granule == 0
+  prove spare.size % granule == 0
+  prove every other: Int {
+    if cleared.has(other) and other != block { cleared.after(other) <= block or end <= other }
+  }
+
+  prove cleared.has_room(block, live)
+  prove if spare.size > 0 { cleared.with_block(block, live).has_room(rest, spare) }
 }
 
 // The block before any address is the one that has the byte before it.

@@ -78,6 +78,30 @@ proof fn flags_after_merge(was: Model, now: Model, block: Int) {
   if block > first_block { changes.no_holes(was.blocks, block) }
 }
 
+proof fn flags_after_resize(was: Model, now: Model, block: Int, length: Size) {
+  spec rest = block + needed(length)
+  spec end = changes.merged_end(was.blocks, block)
+
+  require are_flags_right(was) and was.blocks.is_settled()
+  require changes.can_resize_in(was.blocks, :binned, block, length)
+  require changes.is_resize(was.blocks, now.blocks, block, length)
+  require now.has_flags_of(was, end, rest < end)
+
+  claim are_flags_right(now)
+
+  prove every other in block + 1..end { other == rest or not now.blocks.has(other) }
+  prove every other in block + 1..end {
+    other == was.blocks.after(block) or not was.blocks.has(other)
+  }
+
+  prove follows_binned_free(now.blocks, end) == (rest < end)
+  prove every other: Int {
+    if other <= block or end < other {
+      follows_binned_free(now.blocks, other) == follows_binned_free(was.blocks, other)
+    }
+  }
+}
+
 // A live block's flag says whether a merge starts before it.
 proof fn flag_finds_neighbor(model: Model, block: Int) {
   spec blocks = model.blocks

@@ -107,6 +107,11 @@ pub proof fn chain_is_last(blocks: Blocks, frontier: Int) {
 // The frontier is between a block and a free neighbor.
 pub spec fn splits_merge(blocks: Blocks, frontier: Int, block: Int) -> Bool {
   if block == frontier { return blocks.follows_free(block) }
+  splits_resize(blocks, frontier, block)
+}
+
+// The frontier is between a block and a free one just after it.
+pub spec fn splits_resize(blocks: Blocks, frontier: Int, block: Int) -> Bool {
   blocks.after(block) == frontier and blocks.is_free(frontier)
 }
 
