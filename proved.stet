@@ -20,21 +20,47 @@ pub fn write(edit heap: Heap, address: Address, contents: [u8]) {
   heap.bytes(address).copy_from(contents)
 }
 
+// Shrinking is never refused, and leaves just the block's first bytes.
+pub fn shrink(edit heap: Heap, address: Address, length: Size) {
+  proved require heap.held(address) is some(contents) and length <= contents.size
+  claim succeeds
+  claim (old heap).held(address) is some(was) and heap.held(address) == some(was[..length])
+
+  prove length <= heap.longest_length(address)
+  heap.resize(address, length)
+}
+
+// Growing keeps all of a block's bytes, whether or not it has to move.
+pub fn grow(edit heap: Heap, address: Address, added: u32) -> Address {
+  claim if succeeds {
+    (old heap).held(address) is some(was)
+      and heap.held(result) is some(now)
+      and now.size == was.size + added
+      and now[..was.size] == was
+  }
+
+  heap.reallocate(address, heap.bytes(address).size + added)
+}
+
 pub type Call =
   | allocate(Size)
   | free(Address)
   | write(Address, List<u8>)
+  | resize(Address, Size)
+  | reallocate(Address, Size)
   | convert_to(Layout)
   | step(Size)
 
 spec fn spares(call: Call, block: Address) -> Bool {
   match call {
     :free(address) | :write(address, _) => address != block
+    :resize(address, _) | :reallocate(address, _) => address != block
     :allocate(_) | :convert_to(_) | :step(_) => true
   }
 }
 
-// A live block keeps its address and its bytes through any calls that don't free it or write to it.
+// A live block keeps its address and its bytes through any calls that don't free it, write to it,
+// resize it or reallocate it.
 pub fn block_outlasts(edit heap: Heap, block: Address, calls: [Call]) {
   proved require heap.is_live(block) and every call in calls { spares(call, block) }
   claim heap.is_live(block) and heap.held(block) == (old heap).held(block)
@@ -46,13 +72,16 @@ pub fn block_outlasts(edit heap: Heap, block: Address, calls: [Call]) {
       :allocate(length) => _ = heap.allocate(length) catch _ { continue }
       :free(address) => heap.free(address) catch _ {}
       :write(address, contents) => write(edit heap, address, contents) catch _ {}
+      :resize(address, length) => heap.resize(address, length) catch _ {}
+      :reallocate(address, length) => _ = heap.reallocate(address, length) catch _ { continue }
       :convert_to(layout) => heap.convert_to(layout) catch _ {}
       :step(budget) => heap.step(budget)
     }
   }
 }
 
-// If the operator keeps stepping, the conversion ends, whatever is allocated or freed meanwhile.
+// If the operator keeps stepping, the conversion ends, whatever is allocated, freed, resized or
+// reallocated meanwhile.
 pub fn conversion_ends(edit heap: Heap, calls_in_turn: [List<Call>]) {
   claim not heap.is_converting() and heap.target == old heap.target
   claim terminates
@@ -80,6 +109,14 @@ fn serve(edit heap: Heap, calls: [Call]) {
 
     if call is :free(address) {
       heap.free(address) catch _ {}
+    }
+
+    if call is :resize(address, length) {
+      heap.resize(address, length) catch _ {}
+    }
+
+    if call is :reallocate(address, length) {
+      _ = heap.reallocate(address, length) catch _ { continue }
     }
   }
 }

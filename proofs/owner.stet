@@ -29,6 +29,13 @@ fn fill_each(edit heap: Heap, blocks: [Address]) {
   for block in blocks { heap.bytes(block).fill(1) }
 }
 
+fn append(edit heap: Heap, block: Address, more: [u8]) -> Address {
+  length = heap.bytes(block).size
+  grown = heap.reallocate(block, length + more.size)
+  heap.bytes(grown)[length..].copy_from(more)
+  grown
+}
+
 fn main() {
   var heap = Heap.new(1024, :chain)
   block = heap.allocate(50)
@@ -40,5 +47,6 @@ fn main() {
   borrow_once(edit heap, block)
   borrow_in_loop(edit heap, block)
   fill_each(edit heap, [block, heap.allocate(5)])
-  heap.free(block)
+  heap.resize(block, heap.longest_length(block))
+  heap.free(append(edit heap, block, "more"))
 }
