@@ -26,7 +26,6 @@ pub fn shrink(edit heap: Heap, address: Address, length: Size) {
   claim succeeds
   claim (old heap).held(address) is some(was) and heap.held(address) == some(was[..length])
 
-  prove length <= heap.longest_length(address)
   heap.resize(address, length)
 }
 

@@ -152,8 +152,6 @@ proof fn writing_contents(before: [u8], after: [u8], model: Model, block: Int) {
     other == block
       or contents_at(after, model.blocks, other) == contents_at(before, model.blocks, other)
   }
-
-  owners_writes_are_harmless(before, after, model, block)
 }
 
 // A live header only records a length, so every block of one length has the same size.
@@ -163,6 +161,4 @@ pub proof fn size_follows_length(arena: Arena, block: Int) {
   require blocks.is_live(block)
 
   claim blocks.size(block) == changes.needed(blocks.shape(block).length)
-
-  prove shape_of(header_at(arena.bytes, block)) == blocks.shape(block)
 }

@@ -96,9 +96,6 @@ pub proof fn reach_of(blocks: Blocks, block: Int) {
 
   claim blocks.is_boundary(blocks.after(block)) and end <= blocks.end
   claim every size: Int { can_reach(blocks, block, size) == (block + size <= end) }
-
-  prove end == blocks.end or blocks.is_live(end)
-  prove every other in block + 1..end { not blocks.is_live(other) }
 }
 
 pub proof fn after_resize(was: Blocks, now: Blocks, frontier: Int, block: Int, length: Size) {
