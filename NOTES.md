@@ -25,7 +25,8 @@ None.
 - While the target is binned, a block that it couldn't describe is refused with `:too_long`, even if
   the chain's side has room. So a conversion that has started can't get stuck.
 - On the way back to the chain, such a block can only come from the chain's side. It gets `:no_room`
-  until a large enough free block has been converted, and while it's live it stops a second reversal.
+  until a large enough free block has been converted, and while it's live it stops a second
+  reversal.
 - A free that merges across the frontier first converts up to two blocks toward the target. That's
   part of the free, and no step's budget pays for it. It can finish a conversion.
 - An allocation tries the bins before the chain, whichever way the conversion is going. If it has to

@@ -24,7 +24,9 @@ fn main() {
     heap.free(scratch)
   }
 
-  Console.print(heap.bytes(greeting).utf8_lossy())
+  longer = heap.reallocate(greeting, 12)  // This only moves the block if it can't grow in place.
+  heap.bytes(longer)[5..].copy_from(", world")
+  Console.print(heap.bytes(longer).utf8_lossy())
 }
 ```
 
@@ -33,7 +35,10 @@ fn main() {
 | `Heap.new(size, layout)` | Makes an empty heap of 32 bytes to 2 GiB. |
 | `allocate(length)` | Returns a new block's address, or fails with `:no_room` or `:too_long`. The block isn't zeroed. |
 | `bytes(address)` | Lends a block's contents, to read or to change. |
-| `free(address)` | Frees a block. This and `bytes` fail with `NotLive` unless `is_live(address)`. |
+| `free(address)` | Frees a block. This, `bytes` and the next three fail with `NotLive` unless `is_live(address)`. |
+| `resize(address, length)` | Changes a block's length in place, or fails with `:too_long` or `:cant_grow`. It grows only into a free block just after it, and can always shrink. Added bytes aren't zeroed. |
+| `longest_length(address)` | Gives the greatest length that `resize` would accept now, in constant time. |
+| `reallocate(address, length)` | Resizes a block if it can, and otherwise copies it to a new block and frees the old one. Returns its address, or fails with `:too_long` or `:no_room`. |
 | `misfits(layout)` | Warns which blocks that layout can't describe, in constant time. |
 | `convert_to(layout)` | Starts or reverses a conversion, in constant time, or fails with the first `Misfit`. |
 | `step(budget)` | Converts at most `budget` blocks, and returns how many it did. |
@@ -41,8 +46,11 @@ fn main() {
 | `blocks()`, `free_blocks(layout)` | List the blocks, for diagnosis. These aren't budgeted. |
 
 A binned header can't describe a live block of 512 MiB or more. The chain can describe any block, so
-going back to it is never refused. As with `malloc`, a freed address may be given out again, and a
-stale copy of it then refers to the new block.
+going back to it is never refused. If a block of 512 MiB or more finds no room on the way back to
+the chain, it's worth asking for again after more steps, since only the chain's side can hold it.
+
+As with `malloc`, a freed address may be given out again, and a stale copy of it then refers to the
+new block. That includes the old address of a block that `reallocate` has moved.
 
 If your program writes to a block, its own `stet prove` or release proves again that the heap stays
 sound, which takes about a minute the first time. Ordinary writes need no proof steps from you, and
@@ -63,13 +71,27 @@ heap. These times are from bench/main.stet (`stet build bench/main.stet -o tmp/b
 A call in the chain may pass every free block. In the bins, only an allocation that finds no larger
 bin to take from searches a list, and it stops as soon as the chain turns out to have room.
 
+A resize's time doesn't depend on either length. It's constant in the bins, and in the chain it may
+search as a free does. Growing a block of 300 MiB by a byte takes about 8 ns in either layout, in an
+otherwise empty heap (test/largest_resize.stet). A reallocation that moves a block copies its bytes.
+
 ## What's proved
 These hold for every size of heap, after any calls, wherever the frontier is, and whatever owners
 write in their blocks. They're proved of the real bytes, links and bitmaps.
 
-- **Live blocks stay put.** A block keeps its address, its length and its contents until it's freed
-  or written to. A step changes no block's contents, and an allocation, a free or a write changes no
-  other block's.
+- **Live blocks stay put.** A block keeps its address, its length and its contents until it's
+  freed, written to, resized or reallocated. A step changes no block's contents, and none of those
+  calls, nor an allocation, changes another block's.
+- **Resizing and reallocating keep your bytes,** up to the shorter length. The block gets exactly
+  the length that was asked for, and the size of a new block of that length. A refusal changes
+  nothing, not even the frontier.
+- **A resize succeeds exactly when its length is at most `longest_length`.** That's the greatest
+  length at which the block would stay in the heap and overlap no live block, and that both its own
+  layout and the target can describe. So a block can always shrink. A live block's resize is refused
+  with `:too_long` exactly when the target can't describe the length, and otherwise `:cant_grow`.
+- **A reallocation keeps the address exactly when a resize would succeed.** Otherwise the new block
+  overlaps none that was live, and the old one is freed, or it's refused for an allocation's
+  reasons.
 - **Every free byte is in exactly one layout's lists,** once, and no live byte is in any. That's the
   layout on its side of the frontier. `free_bytes` is the size of a layout's free blocks, and two
   free blocks are never neighbors.
@@ -77,33 +99,39 @@ write in their blocks. They're proved of the real bytes, links and bitmaps.
   describe the block. `:no_room` means that no gap between live blocks is large enough, on a side
   that could describe it. A refusal changes nothing. A new block has the length that was asked for,
   and overlaps no other.
-- **A bad address is refused.** `free` and `bytes` fail exactly when no live block has the address,
-  and then change nothing.
+- **A bad address is refused.** `free`, `bytes` and the three calls for resizing fail with `NotLive`
+  exactly when no live block has the address, and then change nothing.
 - **A step keeps to its budget.** It converts exactly as many blocks as it reports, and never more
   than its budget. It only stops short if every block is converted. For each block, it reads at most
   6 of the heap's words, writes at most 7, and searches the index of live blocks at most once.
-- **A free converts at most two blocks,** and an allocation converts none. Neither undoes any
-  progress, so a conversion ends if you keep stepping.
+- **A free or a reallocation converts at most two blocks,** and an allocation converts none. A
+  resize converts one just if it changes a block's size, and the frontier lies between that block
+  and a free one just after it. None of them undoes any progress, so a conversion ends if you keep
+  stepping.
+- **Resizing a binned block takes constant work.** A resize that succeeds there reads at most 20 of
+  the heap's words, writes at most 16, and searches the index at most once. `longest_length` reads
+  at most 2, in either layout.
 - **Holes in the bins can't stall an allocation that the chain has room for.** It reads at most 18
   of the heap's words, and 6 more for each of the chain's free blocks that's too small.
 - **A refusal names the right block.** `misfits` lists exactly the live blocks that are too long for
   a layout, in order, and reads at most 4 headers. `convert_to` is refused exactly when there's such
   a block, names the first, and changes nothing. Otherwise it changes only the target.
-- **Calls finish.** `allocate`, `free` and `step` always end. Given arguments in range, they never
-  panic, and nor do `new`, `misfits` and `convert_to`.
+- **Calls finish.** `allocate`, `free`, `step`, `resize`, `longest_length` and `reallocate` always
+  end. Given arguments in range, they never panic, and nor do `new`, `misfits` and `convert_to`.
 
-The compiler also checks that `allocate`, `free` and `step` never call the system's allocator.
+The compiler also checks that those six calls never call the system's allocator.
 
-The claims are in heapshift.stet and conversion.stet, and those about several calls are in
-proved.stet. They rest on a model of the memory (proofs/model.stet), which costs nothing at run time.
-`stet doc FILE --code` prints a file without its proofs.
+The claims are in heapshift.stet, conversion.stet and resizing.stet, and those about several calls
+are in proved.stet. They rest on a model of the memory (proofs/model.stet), which costs nothing at
+run time. `stet doc FILE --code` prints a file without its proofs.
 
 ### Where the proofs stop
 - Work is counted in reads, writes and searches, and not in time. A search of the index goes up and
   down at most five levels, but no claim counts those. Times are only measured. No claim limits
-  the search that a free makes, or that of an allocation which the chain has no room for.
+  the search that a free makes, that of a resize in the chain, or that of an allocation which the
+  chain has no room for.
 - Reads and writes are counted at `load` and `store` in arena.stet. Nothing stops new code in that
-  file from going around them.
+  file from going around them, as the copy in `reallocate` does.
 - That a write spares other blocks is proved of `copy_from` on a whole block. Other writes rest on
   `bytes` lending just that block's contents, which is proved.
 - What's proved of the answers of `free_blocks` and `free_bytes` supposes that they return.
@@ -115,10 +143,15 @@ proved.stet. They rest on a model of the memory (proofs/model.stet), which costs
 - What `blocks()` lists, and the `layout` and `is_free` of what `free_blocks` lists.
 - That `unconverted_bytes` is the total size of the blocks that are left to convert.
 - That a free only converts blocks that it merges across the frontier.
+- That a resize's time in the chain doesn't depend on either length.
+- That a reallocation which moves a block takes the gap that an allocation would, and converts the
+  blocks that a free would.
 - That holes in the chain don't slow an allocation that the bins can serve.
 - Which of several large enough gaps an allocation takes, and the failures' messages.
 
 tests/model.tests checks the heap against a plain list after every call: for generated calls, for
-every merge in a heap of five blocks, and for free lists of up to 300 blocks. test/largest_heap.stet
-converts a full heap of 2 GiB back and forth. slow/importer.sh, which the gate doesn't run, proves a
-program that uses the package from another project. Run it after you change a claim or a lemma.
+every merge and each kind of resize in a heap of five blocks, and for free lists of up to 300
+blocks. test/largest_heap.stet converts a full heap of 2 GiB back and forth, and
+test/largest_resize.stet grows and moves the largest blocks. slow/importer.sh, which the gate
+doesn't run, proves a program that uses the package from another project. Run it after you change a
+claim or a lemma.
