@@ -1,7 +1,12 @@
 # Notes
 
 ## Open questions about the spec
-None.
+1. What should `free_many` do with a live block's address that's listed twice? The ticket doesn't
+   say. For now it's refused with `NotLive`, as a second free would be, and nothing changes, so the
+   block that it names is still live. Freeing the block once would hide a double free.
+2. Which address is named if a list has both a repeat and an address that isn't live? For now it's
+   the one that isn't live, as the ticket's words have it, so 16, 16, 7 names 7. Single frees would
+   stop at the second 16.
 
 ## Rules that must always hold
 1. My live blocks never move unless I reallocate them, and their bytes change only when I write
@@ -20,6 +25,9 @@ None.
 8. A resize succeeds exactly when its length is at most the block's longest length, so a live block
    can always shrink.
 9. A resize or a reallocation that's refused changes nothing, not even the frontier.
+10. Freeing a list frees every block that I listed, or it's refused and changes nothing, not even
+    the frontier. A live block that I didn't list keeps its address, its length and its bytes.
+11. Freeing a list raises the heap's free bytes by exactly the number that it returns.
 
 ## Other rules
 - While the target is binned, a block that it couldn't describe is refused with `:too_long`, even if
@@ -29,6 +37,9 @@ None.
   reversal.
 - A free that merges across the frontier first converts up to two blocks toward the target. That's
   part of the free, and no step's budget pays for it. It can finish a conversion.
+- Freeing a list leaves the blocks and the frontier that single frees in the list's order would. So
+  it can convert up to two blocks for each address.
+- If a list of live blocks has several repeats, the refusal names the first to come a second time.
 - An allocation tries the bins before the chain, whichever way the conversion is going. If it has to
   search a bin, it searches the chain in step, and takes the first fit that either has. It converts
   no blocks.
