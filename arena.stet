@@ -323,6 +323,19 @@ pub fn Arena.is_live(self, address: Int) -> Bool {
   0 <= address < @end() and address % granule == 0 and @live.has(address / granule)
 }
 
+// The first position at which one of these live blocks comes a second time. To need no memory of
+// its own, it takes each block out of `live` as it passes it, and then puts them all back.
+pub fn Arena.find_repeat(edit self, blocks: [Int]) -> Size? {
+  var passed: Size = 0
+  while passed < blocks.size and @live.has(blocks[passed] / granule) {
+    @live.remove(blocks[passed] / granule)
+    passed += 1
+  }
+
+  for at in 0..passed { @live.add(blocks[at] / granule) }
+  if passed < blocks.size { passed } else { none }
+}
+
 pub fn Arena.live_block_before(self, address: Size) -> Size? {
   proved require address % granule == 0 and address <= @model.blocks.end
   claim if result is some(last) { @model.blocks.is_live(last) and last < address }

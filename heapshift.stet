@@ -85,7 +85,7 @@ pub type Heap {
   // A conversion never comes to a block that it can't convert.
   claim sides.can_describe_all(@target, @arena.model.blocks)
   // Only its owner can change a live block or end its life, whatever methods are added later.
-  claim every pub method except [free, bytes, resize, reallocate] {
+  claim every pub method except [free, free_many, bytes, resize, reallocate] {
     every address: Address {
       (old self).held(address) is none or @held(address) == (old self).held(address)
     }
@@ -223,6 +223,27 @@ pub fn Heap.free(edit self, address: Address) fails NotLive {
   }
 
   proof calls.after_merge(was.blocks, @arena.model.blocks, @frontier, address)
+}
+
+// Frees all of these blocks, in order, or none of them. Returns how many bytes became free,
+// counting headers and padding. It fails with the first address that isn't live, or if they all
+// are, with the first that comes a second time.
+pub fn Heap.free_many(edit self, addresses: [Address]) -> ignorable Size fails NotLive {
+  claim never allocates
+
+  for address in addresses {
+    if not @is_live(address) { fail NotLive { address } }
+  }
+
+  if @arena.find_repeat(addresses) is some(at) { fail NotLive { address: addresses[at] } }
+
+  var freed = 0
+  for address in addresses {
+    freed += @arena.header(address).size()
+    @free(address)
+  }
+
+  freed
 }
 
 pub fn Heap.is_live(self, address: Address) -> Bool {

@@ -1,3 +1,5 @@
+import random
+
 // Draws each block as its layout's initial and its size in units of 16 bytes, with a capital letter
 // if it's live. "C1 c3" is a live block of 16 bytes and a free one of 48, both in the chain.
 fn Heap.picture(self) -> Text {
@@ -54,6 +56,7 @@ test "an address that isn't a live block's is refused" {
   heap.free(32)
   address = each(32, 0, 17, 64, -16, Int.min_value(), Int.max_value())
   expect heap.free(address) fails NotLive { address }
+  expect heap.free_many([16, address, 48]) fails NotLive { address }
   expect heap.bytes(address) fails NotLive { address }
   expect heap.longest_length(address) fails NotLive { address }
   length = each(0, 1 << 56)
@@ -428,4 +431,96 @@ test "a table that fills most of its heap grows a byte at a time, and never move
   expect heap.allocate(300 << 20) == 16
   for added in 1..=1_000_000 { expect heap.reallocate(16, (300 << 20) + added) == 16 }
   expect heap.bytes(16).size == (300 << 20) + 1_000_000
+}
+
+// Four blocks of 100 bytes, each filled with a byte of its own.
+fn four_blocks(layout: Layout) -> Heap {
+  var heap = Heap.new(1024, layout)
+  for address in [16, 128, 240, 352] {
+    expect heap.allocate(100) == address
+    heap.bytes(address).fill(u8(address / 16))
+  }
+
+  heap
+}
+
+fn Heap.are_still_filled(self, addresses: [Address]) -> Bool {
+  addresses.all(address => @bytes(address) == List.filled(100, u8(address / 16)))
+}
+
+test "freeing a list returns the size of its blocks, and spares the others" {
+  layout = each(Layout.all)
+  var heap = four_blocks(layout)
+  expect heap.free_many([240, 16]) == 224
+  expect heap.holes(layout) == [(16, 112), (240, 112), (464, 560)]
+  expect heap.are_still_filled([128, 352])
+  expect heap.free_many([352, 128]) == 224
+  expect heap.holes(layout) == [(16, 1008)]
+}
+
+test "a list is refused by its first address that isn't live, and nothing is freed" {
+  layout = each(Layout.all)
+  var heap = four_blocks(layout)
+  heap.free(128)
+  for (addresses, address) in [([16, 128, 7, 240], 128), ([16, 240, 7, 128], 7)] {
+    expect heap.free_many(addresses) fails NotLive { address }
+    expect heap.are_still_filled([16, 240, 352]) and heap.free_bytes(layout) == 672
+  }
+}
+
+test "a list that has a block twice is refused, and nothing is freed" {
+  var heap = four_blocks(each(Layout.all))
+  before = heap.blocks()
+  expect heap.free_many([16, 16]) fails NotLive { address: 16 }
+  expect heap.free_many([16, 240, 128, 240, 16]) fails NotLive { address: 240 }
+  expect heap.free_many([16, 16, 7]) fails NotLive { address: 7 }
+  expect heap.blocks() == before and heap.are_still_filled([16, 128, 240, 352])
+  expect heap.free_many([16, 240, 128]) == 336
+}
+
+test "an empty list frees nothing, and small blocks count their headers and padding" {
+  layout = each(Layout.all)
+  var heap = Heap.new(1024, layout)
+  expect (heap.allocate(0), heap.allocate(12), heap.allocate(13)) == (16, 32, 48)
+  expect heap.free_many([]) == 0 and heap.free_bytes(layout) == 944
+  expect heap.free_many([48, 16, 32]) == 64
+}
+
+test "a list merges across the frontier, which only moves if the list is accepted" {
+  var heap = four_blocks(:chain)
+  heap.convert_to(:binned)
+  heap.step(2)
+  expect heap.frontier == 240
+  address = each(1000, 128)
+  expect heap.free_many([128, 240, address]) fails NotLive { address }
+  expect heap.frontier == 240
+  expect heap.free_many([128, 240]) == 224 and heap.frontier == 352
+  expect heap.holes(:binned) == [(128, 224)] and heap.holes(:chain) == [(464, 560)]
+}
+
+test "on the way back, a list merges across the frontier into the chain" {
+  var heap = four_blocks(:binned)
+  heap.convert_to(:chain)
+  heap.step(3)
+  expect heap.frontier == 240
+  expect heap.free_many([128, 240]) == 224 and heap.frontier == 128
+  expect heap.holes(:chain) == [(128, 224), (464, 560)] and heap.holes(:binned) == []
+}
+
+test "freeing a list that has the misfit lets the upgrade start" {
+  var heap = Heap.new(1 << 30, :chain)
+  expect (heap.allocate(600 << 20), heap.allocate(100)) == (16, 629_145_632)
+  expect heap.convert_to(:binned) fails Misfit { address: 16, .. }
+  expect heap.free_many([16, 629_145_632]) == 629_145_728
+  heap.convert_to(:binned)
+  expect heap.is_converting()
+}
+
+// If each address were compared with all those before it, this would fail by its time limit.
+test "a million blocks are freed in one call, in a shuffled order" {
+  var heap = Heap.new(64 << 20, :binned), addresses = List<Address>(), rng = random.new(1)
+  for _ in 0..1_000_000 { addresses.push(heap.allocate(40)) }
+  rng.shuffle(edit addresses)
+  expect heap.free_many(addresses) == 48_000_000
+  expect heap.holes(:binned) == [(16, (64 << 20) - 16)]
 }
