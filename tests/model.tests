@@ -104,6 +104,32 @@ fn Trial.free(edit self, address: Int) {
   expect converted.is_empty() != (merged.holds(frontier - 1) and merged.holds(frontier))
 }
 
+// The address that a list has to be refused for, if there is one.
+fn Trial.bad_address(self, addresses: [Int]) -> Int? {
+  for address in addresses {
+    if not @allocations.any(each => each.address == address) { return address }
+  }
+
+  for at, address in addresses {
+    if addresses[..at].has(address) { return address }
+  }
+
+  none
+}
+
+fn Trial.free_many(edit self, addresses: [Int]) {
+  before = @heap.blocks()
+  if @bad_address(addresses) is some(address) {
+    expect @heap.free_many(addresses) fails heapshift.NotLive { address }
+    expect @heap.blocks() == before
+    return
+  }
+
+  listed = @allocations.filter(each => addresses.has(each.address))
+  expect @heap.free_many(addresses) == listed.sum(each => size_of(each.length))
+  @allocations.retain(each => not addresses.has(each.address))
+}
+
 // The bytes that are free just after an allocation.
 fn Trial.gap_after(self, allocation: Allocation) -> Int {
   end = allocation.address + size_of(allocation.length)
@@ -257,11 +283,23 @@ fn Trial.length_for(self, index: Int, wanted: NewLength) -> Size {
   }
 }
 
+// In a list to be freed, two of these can stand for the same block.
+type Listed = live(u8) | raw(u8)
+
+fn Trial.address_for(self, listed: Listed) -> Int {
+  match listed {
+    :live(pick) if not @allocations.is_empty() =>
+      @allocations[Int(pick) % @allocations.size].address
+    :live(n) | :raw(n) => Int(n) * 8
+  }
+}
+
 type Call =
   | allocate(u8)
   | allocate_huge(u8)
   | free(u8)
   | free_address(u8)
+  | free_many(List<Listed>)
   | resize(u8, NewLength)
   | reallocate(u8, NewLength)
   | convert_to(Layout)
@@ -276,6 +314,7 @@ fn Trial.call(edit self, call: Call) {
       @free(@allocations[Int(pick) % @allocations.size].address)
     }
     :free_address(n) => @free(Int(n) * 8)
+    :free_many(list) => @free_many(list.map(listed => @address_for(listed)))
     :resize(pick, wanted) => if not @allocations.is_empty() {
       index = Int(pick) % @allocations.size
       @resize(index, @length_for(index, wanted))
@@ -311,16 +350,27 @@ fn random_length(edit rng: random.Rng) -> NewLength {
   }
 }
 
+fn random_list(edit rng: random.Rng) -> List<Listed> {
+  var list = List<Listed>()
+  for _ in 0..rng.below(5) {
+    n = u8(rng.below(256))
+    list.push(if rng.chance(0.2) { :raw(n) } else { :live(n) })
+  }
+
+  list
+}
+
 fn random_call(edit rng: random.Rng) -> Call {
   n = u8(rng.below(256))
-  match rng.below(17) {
-    0..=3 => :allocate(n / 8)
-    4 => :allocate(n)
-    5..=8 => :free(n)
-    9 => :convert_to(if n < 128 { :binned } else { :chain })
-    10..=11 => :step(n % 5)
-    12..=13 => :resize(n, random_length(edit rng))
-    14..=15 => :reallocate(n, random_length(edit rng))
+  match rng.below(19) {
+    0..=4 => :allocate(n / 8)
+    5 => :allocate(n)
+    6..=9 => :free(n)
+    10 => :convert_to(if n < 128 { :binned } else { :chain })
+    11..=12 => :step(n % 5)
+    13..=14 => :resize(n, random_length(edit rng))
+    15..=16 => :reallocate(n, random_length(edit rng))
+    17 => :free_many(random_list(edit rng))
     else => :free_address(n)
   }
 }
@@ -370,6 +420,27 @@ fn Trial.try_call(self, call: Call, blocks: u8) {
 test "the rules hold for every free in a small heap" {
   trial = each_small_heap(16)
   for index in 0..trial.allocations.size { trial.try_call(:free(u8(index)), 5) }
+}
+
+// Every list of at most this many of a small heap's five addresses, including those with repeats.
+fn small_lists(longest: Size) -> List<List<Int>> {
+  if longest == 0 { return [[]] }
+  shorter = small_lists(longest - 1)
+  [List<Int>()] + shorter.flat_map(list => [16, 32, 48, 64, 80].map(address => list + [address]))
+}
+
+test "in a small heap, freeing a list does what single frees would, or else nothing" {
+  trial = each_small_heap(16)
+  for addresses in small_lists(3) {
+    var together = copy trial, singly = copy trial
+    together.call(:free_many(addresses.map(address => Listed.raw(u8(address / 8)))))
+    if trial.bad_address(addresses) is none {
+      for address in addresses { singly.free(address) }
+    }
+
+    expect together.heap.blocks() == singly.heap.blocks()
+    expect together.heap.frontier == singly.heap.frontier
+  }
 }
 
 // For a block of 32 bytes, these shrink it, keep its size, and take part, all and too much of a
