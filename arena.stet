@@ -323,16 +323,53 @@ pub fn Arena.is_live(self, address: Int) -> Bool {
   0 <= address < @end() and address % granule == 0 and @live.has(address / granule)
 }
 
+// No two of the first `count` blocks are the same.
+pub spec fn are_distinct(blocks: [Int], count: Int) -> Bool {
+  every j in 0..min(count, blocks.size) {
+    every i in 0..j { blocks[i] != blocks[j] }
+  }
+}
+
+pub spec fn is_first_repeat(blocks: [Int], at: Int) -> Bool {
+  are_distinct(blocks, at) and not are_distinct(blocks, at + 1)
+}
+
 // The first position at which one of these live blocks comes a second time. To need no memory of
 // its own, it takes each block out of `live` as it passes it, and then puts them all back.
 pub fn Arena.find_repeat(edit self, blocks: [Int]) -> Size? {
+  proved require every block in blocks { @model.blocks.is_live(block) }
+  claim if result is some(at) {
+    at < blocks.size and is_first_repeat(blocks, at)
+  } else {
+    are_distinct(blocks, blocks.size)
+  }
+
+  claim identical(self, old self)
+  claim never panics
+  claim terminates
+
+  prove every block in blocks {
+    block % granule == 0 and (old @live).is_member(block / granule)
+  }
+
   var passed: Size = 0
   while passed < blocks.size and @live.has(blocks[passed] / granule) {
+    invariant passed <= blocks.size and are_distinct(blocks, passed)
+    invariant lacks_just(@live, old @live, blocks, 0, passed)
+    decreases blocks.size - passed
+
     @live.remove(blocks[passed] / granule)
     passed += 1
   }
 
-  for at in 0..passed { @live.add(blocks[at] / granule) }
+  prove passed == blocks.size or is_first_repeat(blocks, passed)
+  for at in 0..passed {
+    invariant lacks_just(@live, old @live, blocks, at, passed)
+
+    @live.add(blocks[at] / granule)
+  }
+
+  proof bit_tree.members_decide_all(old @live, @live)
   if passed < blocks.size { passed } else { none }
 }
 

@@ -129,6 +129,7 @@ pub fn Bins.free(edit self, edit arena: Arena, block: Size) {
   proved require @is_sound(was) and are_flags_right(was) and was.blocks.is_settled()
   proved require was.blocks.is_live_in(:binned, block) and can_merge(was.blocks, block)
   claim is_merge(was.blocks, arena.model.blocks, block)
+  claim @free_bytes == old @free_bytes + was.blocks.size(block)
   claim @is_sound(arena.model) and are_flags_right(arena.model)
   claim arena.model.keeps_lists(was, :chain) and arena.holds_same_except(old arena, block)
   claim never panics

@@ -106,6 +106,7 @@ pub fn Chain.free(edit self, edit arena: Arena, block: Size) {
   proved require @is_sound(was) and was.blocks.is_settled() and is_chain_last(was.blocks)
   proved require was.blocks.is_live_in(:chain, block) and can_merge(was.blocks, block)
   claim is_merge(was.blocks, arena.model.blocks, block)
+  claim @free_bytes == old @free_bytes + was.blocks.size(block)
   claim @is_sound(arena.model) and arena.model.keeps_binned(was)
   claim arena.holds_same_except(old arena, block)
   claim never panics

@@ -162,3 +162,11 @@ pub proof fn size_follows_length(arena: Arena, block: Int) {
 
   claim blocks.size(block) == changes.needed(blocks.shape(block).length)
 }
+
+// The blocks from `start` up to `end` of this list have been taken out of an index, and no others.
+spec fn lacks_just(live: BitTree, before: BitTree, blocks: [Int], start: Int, end: Int) -> Bool {
+  0 <= start <= end <= blocks.size and live.capacity() == before.capacity() and every index: Int {
+    live.is_member(index)
+      == (before.is_member(index) and every at in start..end { blocks[at] / granule != index })
+  }
+}

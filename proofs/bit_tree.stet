@@ -109,3 +109,45 @@ proof fn last_bit_of_word(words: [u64], index: Int) {
   claim is_set(words, last) and last / 64 == index
   claim every other in last + 1..index * 64 + 64 { not is_set(words, other) }
 }
+
+// A tree keeps no trace of how it came by its members, so adding one undoes removing it.
+pub proof fn members_decide_all(a: BitTree, b: BitTree) {
+  require has_same_members(a, b)
+  claim identical(a, b)
+
+  prove every level in 0..depth { a.levels[level] == b.levels[level] } by {
+    same_level(a, b, level)
+  }
+}
+
+pub spec fn has_same_members(a: BitTree, b: BitTree) -> Bool {
+  a.capacity() == b.capacity() and every n: Int { a.is_member(n) == b.is_member(n) }
+}
+
+proof fn same_level(a: BitTree, b: BitTree, level: Int) {
+  require has_same_members(a, b) and 0 <= level < depth
+  claim a.levels[level] == b.levels[level]
+
+  if level > 0 {
+    same_level(a, b, level - 1)
+  } else {
+    prove every n: Int { is_set(a.levels[0], n) == is_set(b.levels[0], n) } by {
+      prove a.is_member(n) == b.is_member(n)
+    }
+  }
+
+  same_words(a.levels[level], b.levels[level])
+}
+
+proof fn same_words(a: [u64], b: [u64]) {
+  require a.size == b.size and every n: Int { is_set(a, n) == is_set(b, n) }
+  claim a == b
+
+  prove every index in 0..a.size { a[index] == b[index] } by {
+    prove every k in 0..64 { has_bit(a[index], k) == has_bit(b[index], k) } by {
+      prove is_set(a, index * 64 + k) == is_set(b, index * 64 + k)
+    }
+
+    lemmas.same_bits_are_equal(a[index], b[index])
+  }
+}

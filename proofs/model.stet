@@ -3,6 +3,7 @@
 
 import ../arena { first_block, nowhere }
 import ../header { Header, Layout, granule, header_size, max_heap_size }
+import ./frontier { same_places }
 
 // What a header says about its own block. A free block's length is 0.
 pub data Shape { size: Int, length: Int, layout: Layout, is_free: Bool }
@@ -148,6 +149,44 @@ proof fn one_block_changes(a: Blocks, b: Blocks, layout: Layout, block: Int, lim
     == a.free_bytes_below(layout, limit) + if 0 <= block < limit { change } else { 0 }
 
   if limit > 0 { one_block_changes(a, b, layout, block, limit - 1) }
+}
+
+pub spec fn Blocks.all_free_bytes(self) -> Int { @free_bytes(:chain) + @free_bytes(:binned) }
+
+spec fn Blocks.all_free_below(self, limit: Int) -> Int {
+  @free_bytes_below(:chain, limit) + @free_bytes_below(:binned, limit)
+}
+
+// The total doesn't depend on which layout each free block is in.
+pub proof fn same_free_bytes(a: Blocks, b: Blocks) {
+  require same_places(a, b)
+  claim a.all_free_bytes() == b.all_free_bytes()
+
+  same_free_below(a, b, a.end)
+}
+
+proof fn same_free_below(a: Blocks, b: Blocks, limit: Int) {
+  require same_places(a, b)
+  claim a.all_free_below(limit) == b.all_free_below(limit)
+
+  if limit > 0 { same_free_below(a, b, limit - 1) }
+}
+
+// Since blocks don't overlap, the free ones can't add up to more than the heap.
+pub proof fn free_bytes_fit(blocks: Blocks) {
+  claim blocks.all_free_bytes() <= blocks.end
+
+  free_below_fits(blocks, blocks.end, blocks.end)
+}
+
+proof fn free_below_fits(blocks: Blocks, limit: Int, end: Int) {
+  require end >= 0
+    and every block in 0..limit { not blocks.has(block) or blocks.after(block) <= end }
+  claim blocks.all_free_below(limit) <= end
+
+  if limit > 0 {
+    free_below_fits(blocks, limit - 1, if blocks.has(limit - 1) { limit - 1 } else { end })
+  }
 }
 
 // Between calls, blocks follow each other with no holes, and two free ones are never neighbors.
