@@ -44,6 +44,7 @@ pub fn grow(edit heap: Heap, address: Address, added: u32) -> Address {
 pub type Call =
   | allocate(Size)
   | free(Address)
+  | free_many(List<Address>)
   | write(Address, List<u8>)
   | resize(Address, Size)
   | reallocate(Address, Size)
@@ -53,6 +54,7 @@ pub type Call =
 spec fn spares(call: Call, block: Address) -> Bool {
   match call {
     :free(address) | :write(address, _) => address != block
+    :free_many(addresses) => not addresses.has(block)
     :resize(address, _) | :reallocate(address, _) => address != block
     :allocate(_) | :convert_to(_) | :step(_) => true
   }
@@ -70,6 +72,7 @@ pub fn block_outlasts(edit heap: Heap, block: Address, calls: [Call]) {
     match call {
       :allocate(length) => _ = heap.allocate(length) catch _ { continue }
       :free(address) => heap.free(address) catch _ {}
+      :free_many(addresses) => _ = heap.free_many(addresses) catch _ { continue }
       :write(address, contents) => write(edit heap, address, contents) catch _ {}
       :resize(address, length) => heap.resize(address, length) catch _ {}
       :reallocate(address, length) => _ = heap.reallocate(address, length) catch _ { continue }
@@ -108,6 +111,10 @@ fn serve(edit heap: Heap, calls: [Call]) {
 
     if call is :free(address) {
       heap.free(address) catch _ {}
+    }
+
+    if call is :free_many(addresses) {
+      _ = heap.free_many(addresses) catch _ { continue }
     }
 
     if call is :resize(address, length) {

@@ -47,6 +47,7 @@ fn main() {
   borrow_once(edit heap, block)
   borrow_in_loop(edit heap, block)
   fill_each(edit heap, [block, heap.allocate(5)])
+  heap.free_many([heap.allocate(5), heap.allocate(20)])
   heap.resize(block, heap.longest_length(block))
   heap.free(append(edit heap, block, "more"))
 }
