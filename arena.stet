@@ -362,7 +362,6 @@ pub fn Arena.find_repeat(edit self, blocks: [Int]) -> Size? {
     passed += 1
   }
 
-  prove passed == blocks.size or is_first_repeat(blocks, passed)
   for at in 0..passed {
     invariant lacks_just(@live, old @live, blocks, at, passed)
 

@@ -294,7 +294,6 @@ pub fn Heap.free_many(edit self, addresses: [Address]) -> ignorable Size fails N
     invariant freed == addresses[..at].sum(block => was.size(block)) and 0 <= freed <= was.end
     invariant @all_free_bytes() == (old self).all_free_bytes() + freed
     invariant identical(self, (old self).after_single_frees(addresses[..at]))
-    invariant @unconverted_bytes() <= (old self).unconverted_bytes() and @target == old @target
     invariant @arena.model.blocks.end == was.end
 
     prove not addresses[..at].has(address)

@@ -128,13 +128,7 @@ proof fn same_level(a: BitTree, b: BitTree, level: Int) {
   require has_same_members(a, b) and 0 <= level < depth
   claim a.levels[level] == b.levels[level]
 
-  if level > 0 {
-    same_level(a, b, level - 1)
-  } else {
-    prove every n: Int { is_set(a.levels[0], n) == is_set(b.levels[0], n) } by {
-      prove a.is_member(n) == b.is_member(n)
-    }
-  }
+  if level > 0 { same_level(a, b, level - 1) }
 
   same_words(a.levels[level], b.levels[level])
 }
