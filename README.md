@@ -27,6 +27,10 @@ fn main() {
   longer = heap.reallocate(greeting, 12)  // This only moves the block if it can't grow in place.
   heap.bytes(longer)[5..].copy_from(", world")
   Console.print(heap.bytes(longer).utf8_lossy())
+
+  reply = heap.allocate(100)
+  freed = heap.free_many([longer, reply])  // This frees both, or fails and frees neither.
+  Console.print("{freed} bytes came back")
 }
 ```
 
@@ -39,6 +43,7 @@ fn main() {
 | `resize(address, length)` | Changes a block's length in place, or fails with `:too_long` or `:cant_grow`. It grows only into a free block just after it, and can always shrink. Added bytes aren't zeroed. |
 | `longest_length(address)` | Gives the greatest length that `resize` would accept now, in constant time. |
 | `reallocate(address, length)` | Resizes a block if it can, and otherwise copies it to a new block and frees the old one. Returns its address, or fails with `:too_long` or `:no_room`. |
+| `free_many(addresses)` | Frees all the listed blocks, and returns how many bytes became free, counting headers and padding. Or it fails with `NotLive`, and frees none. |
 | `misfits(layout)` | Warns which blocks that layout can't describe, in constant time. |
 | `convert_to(layout)` | Starts or reverses a conversion, in constant time, or fails with the first `Misfit`. |
 | `step(budget)` | Converts at most `budget` blocks, and returns how many it did. |
@@ -48,6 +53,10 @@ fn main() {
 A binned header can't describe a live block of 512 MiB or more. The chain can describe any block, so
 going back to it is never refused. If a block of 512 MiB or more finds no room on the way back to
 the chain, it's worth asking for again after more steps, since only the chain's side can hold it.
+
+`free_many` takes addresses in any order, and a refusal names the first one that isn't live. If they
+all are but one is listed twice, that's a double free, and is refused with `NotLive` too. It names
+the first address to come a second time, whose block is still live, as all the others are.
 
 As with `malloc`, a freed address may be given out again, and a stale copy of it then refers to the
 new block. That includes the old address of a block that `reallocate` has moved.
@@ -75,6 +84,9 @@ A resize's time doesn't depend on either length. It's constant in the bins, and 
 search as a free does. Growing a block of 300 MiB by a byte takes about 8 ns in either layout, in an
 otherwise empty heap (test/largest_resize.stet). A reallocation that moves a block copies its bytes.
 
+`free_many` takes about as long as the single frees would. A million small blocks in a shuffled
+order take about 0.2 s in the bins and 0.5 s in the chain, either way (slow/largest_list.stet).
+
 ## What's proved
 These hold for every size of heap, after any calls, wherever the frontier is, and whatever owners
 write in their blocks. They're proved of the real bytes, links and bitmaps.
@@ -101,13 +113,18 @@ write in their blocks. They're proved of the real bytes, links and bitmaps.
   and overlaps no other.
 - **A bad address is refused.** `free`, `bytes` and the three calls for resizing fail with `NotLive`
   exactly when no live block has the address, and then change nothing.
+- **`free_many` frees every listed block, or changes nothing,** not even the frontier. It's refused
+  exactly when an address isn't live or is listed twice, and names the address that's described
+  above. Otherwise it leaves the very heap that single frees in the list's order would, and every
+  block that wasn't listed keeps its address, its length and its bytes. It returns the total size of
+  the listed blocks, and the free bytes rise by exactly that.
 - **A step keeps to its budget.** It converts exactly as many blocks as it reports, and never more
   than its budget. It only stops short if every block is converted. For each block, it reads at most
   6 of the heap's words, writes at most 7, and searches the index of live blocks at most once.
 - **A free or a reallocation converts at most two blocks,** and an allocation converts none. A
   resize converts one just if it changes a block's size, and the frontier lies between that block
-  and a free one just after it. None of them undoes any progress, so a conversion ends if you keep
-  stepping.
+  and a free one just after it. None of them undoes any progress, and nor does `free_many`, so a
+  conversion ends if you keep stepping.
 - **Resizing a binned block takes constant work.** A resize that succeeds there reads at most 20 of
   the heap's words, writes at most 16, and searches the index at most once. `longest_length` reads
   at most 2, in either layout.
@@ -116,10 +133,11 @@ write in their blocks. They're proved of the real bytes, links and bitmaps.
 - **A refusal names the right block.** `misfits` lists exactly the live blocks that are too long for
   a layout, in order, and reads at most 4 headers. `convert_to` is refused exactly when there's such
   a block, names the first, and changes nothing. Otherwise it changes only the target.
-- **Calls finish.** `allocate`, `free`, `step`, `resize`, `longest_length` and `reallocate` always
-  end. Given arguments in range, they never panic, and nor do `new`, `misfits` and `convert_to`.
+- **Calls finish.** `allocate`, `free`, `free_many`, `step`, `resize`, `longest_length` and
+  `reallocate` always end. Given arguments in range, they never panic, and nor do `new`, `misfits`
+  and `convert_to`.
 
-The compiler also checks that those six calls never call the system's allocator.
+The compiler also checks that those seven calls never call the system's allocator.
 
 The claims are in heapshift.stet, conversion.stet and resizing.stet, and those about several calls
 are in proved.stet. They rest on a model of the memory (proofs/model.stet), which costs nothing at
@@ -129,7 +147,7 @@ run time. `stet doc FILE --code` prints a file without its proofs.
 - Work is counted in reads, writes and searches, and not in time. A search of the index goes up and
   down at most five levels, but no claim counts those. Times are only measured. No claim limits
   the search that a free makes, that of a resize in the chain, or that of an allocation which the
-  chain has no room for.
+  chain has no room for. Nor does one limit the work of `free_many`.
 - Reads and writes are counted at `load` and `store` in arena.stet. Nothing stops new code in that
   file from going around them, as the copy in `reallocate` does.
 - That a write spares other blocks is proved of `copy_from` on a whole block. Other writes rest on
@@ -150,8 +168,10 @@ run time. `stet doc FILE --code` prints a file without its proofs.
 - Which of several large enough gaps an allocation takes, and the failures' messages.
 
 tests/model.tests checks the heap against a plain list after every call: for generated calls, for
-every merge and each kind of resize in a heap of five blocks, and for free lists of up to 300
-blocks. test/largest_heap.stet converts a full heap of 2 GiB back and forth, and
-test/largest_resize.stet grows and moves the largest blocks. slow/importer.sh, which the gate
-doesn't run, proves a program that uses the package from another project. Run it after you change a
-claim or a lemma.
+every merge, each kind of resize and every list of up to three addresses in a heap of five blocks,
+and for free lists of up to 300 blocks. test/largest_heap.stet converts a full heap of 2 GiB back
+and forth, and test/largest_resize.stet grows and moves the largest blocks.
+
+The gate doesn't run the scripts in slow/. slow/largest_list.stet frees 134 million blocks in one
+call (`stet build slow/largest_list.stet -o tmp/list`, and then `tmp/list`). slow/importer.sh proves
+a program that uses the package from another project. Run it after you change a claim or a lemma.
