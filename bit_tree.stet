@@ -4,8 +4,6 @@
 
 part proofs/bit_tree
 
-import lemmas
-
 const depth = 5
 
 pub type Limit = Int where 0 <= it < 1 << (6 * depth)

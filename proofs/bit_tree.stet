@@ -142,6 +142,11 @@ proof fn same_words(a: [u64], b: [u64]) {
       prove is_set(a, index * 64 + k) == is_set(b, index * 64 + k)
     }
 
-    lemmas.same_bits_are_equal(a[index], b[index])
+    same_word(a[index], b[index])
   }
+}
+
+proof fn same_word(a: u64, b: u64) {
+  require every k in 0..64 { has_bit(a, k) == has_bit(b, k) }
+  claim a == b by bits
 }
