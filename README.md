@@ -91,9 +91,8 @@ order take about 0.2 s in the bins and 0.5 s in the chain, either way (slow/larg
 These hold for every size of heap, after any calls, wherever the frontier is, and whatever owners
 write in their blocks. They're proved of the real bytes, links and bitmaps.
 
-- **Live blocks stay put.** A block keeps its address, its length and its contents until it's
-  freed, written to, resized or reallocated. A step changes no block's contents, and none of those
-  calls, nor an allocation, changes another block's.
+- **Live blocks stay put.** A block keeps its address, its length and its contents until you free,
+  write to, resize or reallocate that very block. Steps and calls on other blocks don't change it.
 - **Resizing and reallocating keep your bytes,** up to the shorter length. The block gets exactly
   the length that was asked for, and the size of a new block of that length. A refusal changes
   nothing, not even the frontier.
@@ -102,8 +101,8 @@ write in their blocks. They're proved of the real bytes, links and bitmaps.
   layout and the target can describe. So a block can always shrink. A live block's resize is refused
   with `:too_long` exactly when the target can't describe the length, and otherwise `:cant_grow`.
 - **A reallocation keeps the address exactly when a resize would succeed.** Otherwise the new block
-  overlaps none that was live, and the old one is freed, or it's refused for an allocation's
-  reasons.
+  overlaps none that was live, and the old one is freed. A live block's reallocation is only refused
+  for an allocation's two reasons, and the block's own bytes don't count as room to move to.
 - **Every free byte is in exactly one layout's lists,** once, and no live byte is in any. That's the
   layout on its side of the frontier. `free_bytes` is the size of a layout's free blocks, and two
   free blocks are never neighbors.
@@ -111,28 +110,29 @@ write in their blocks. They're proved of the real bytes, links and bitmaps.
   describe the block. `:no_room` means that no gap between live blocks is large enough, on a side
   that could describe it. A refusal changes nothing. A new block has the length that was asked for,
   and overlaps no other.
-- **A bad address is refused.** `free`, `bytes` and the three calls for resizing fail with `NotLive`
-  exactly when no live block has the address, and then change nothing.
+- **A bad address is refused.** `free`, `bytes`, `resize`, `longest_length` and `reallocate` fail
+  with `NotLive` exactly when no live block has the address, and then change nothing.
 - **`free_many` frees every listed block, or changes nothing,** not even the frontier. It's refused
-  exactly when an address isn't live or is listed twice, and names the address that's described
-  above. Otherwise it leaves the very heap that single frees in the list's order would, and every
-  block that wasn't listed keeps its address, its length and its bytes. It returns the total size of
-  the listed blocks, and the free bytes rise by exactly that.
+  exactly when an address isn't live or is listed twice. It names the first that isn't live, or if
+  they all are, the first to come a second time. A success leaves the same heap as single frees in
+  the list's order would, and every block that wasn't listed keeps its address, its length and its
+  bytes. It returns the total size of the listed blocks, and the free bytes rise by exactly that.
 - **A step keeps to its budget.** It converts exactly as many blocks as it reports, and never more
   than its budget. It only stops short if every block is converted. For each block, it reads at most
   6 of the heap's words, writes at most 7, and searches the index of live blocks at most once.
 - **A free or a reallocation converts at most two blocks,** and an allocation converts none. A
-  resize converts one just if it changes a block's size, and the frontier lies between that block
-  and a free one just after it. None of them undoes any progress, and nor does `free_many`, so a
-  conversion ends if you keep stepping.
+  resize converts one block if the size changes and the frontier lies between the resized block and
+  a free one just after it, and otherwise none.
+- **A conversion ends if you keep stepping,** unless you reverse it. Allocating, freeing, resizing
+  and reallocating never undo its progress.
 - **Resizing a binned block takes constant work.** A resize that succeeds there reads at most 20 of
   the heap's words, writes at most 16, and searches the index at most once. `longest_length` reads
   at most 2, in either layout.
-- **Holes in the bins can't stall an allocation that the chain has room for.** It reads at most 18
-  of the heap's words, and 6 more for each of the chain's free blocks that's too small.
-- **A refusal names the right block.** `misfits` lists exactly the live blocks that are too long for
-  a layout, in order, and reads at most 4 headers. `convert_to` is refused exactly when there's such
-  a block, names the first, and changes nothing. Otherwise it changes only the target.
+- **While the chain has room for an allocation, holes in the bins can't stall it.** It reads at most
+  18 of the heap's words, and 6 more for each of the chain's free blocks that's too small.
+- **A refused conversion names the right block.** `misfits` lists exactly the live blocks that are
+  too long for a layout, in order, and reads at most 4 headers. `convert_to` is refused exactly when
+  there's such a block, names the first, and changes nothing. Otherwise it changes only the target.
 - **Calls finish.** `allocate`, `free`, `free_many`, `step`, `resize`, `longest_length` and
   `reallocate` always end. Given arguments in range, they never panic, and nor do `new`, `misfits`
   and `convert_to`.
@@ -144,18 +144,22 @@ are in proved.stet. They rest on a model of the memory (proofs/model.stet), whic
 run time. `stet doc FILE --code` prints a file without its proofs.
 
 ### Where the proofs stop
-- Work is counted in reads, writes and searches, and not in time. A search of the index goes up and
-  down at most five levels, but no claim counts those. Times are only measured. No claim limits
-  the search that a free makes, that of a resize in the chain, or that of an allocation which the
-  chain has no room for. Nor does one limit the work of `free_many`.
+- No claim limits the work of an allocation that the chain has no room for. That's every allocation
+  in a heap that's all binned. Even one that succeeds there may pass every hole of about its size.
+- Nor does a claim limit the work of `free`, `free_many`, `reallocate` or `convert_to` in either
+  layout, or of `resize` in the chain. So it isn't proved that the bins merge in constant time.
+- Work is counted in reads, writes and searches, and times are only measured. A search of the index
+  goes up and down at most five levels, but no claim counts those.
 - Reads and writes are counted at `load` and `store` in arena.stet. Nothing stops new code in that
   file from going around them, as the copy in `reallocate` does.
 - That a write spares other blocks is proved of `copy_from` on a whole block. Other writes rest on
   `bytes` lending just that block's contents, which is proved.
-- What's proved of the answers of `free_blocks` and `free_bytes` supposes that they return.
+- The answers of `free_blocks` and `free_bytes` are proved right, but it isn't proved that those two
+  calls always end without a panic.
 - The proofs take each layout's longest block from the table in header.stet. They show that a header
   can hold that length. That it couldn't hold more is only tested.
-- A stale address that has been given out again is a live block's, so it isn't refused.
+- A stale address that has been given out again is a live block's, so no call refuses it. Freeing
+  it, alone or in a list, frees the new owner's block.
 
 ## What's only tested
 - What `blocks()` lists, and the `layout` and `is_free` of what `free_blocks` lists.
