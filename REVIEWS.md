@@ -66,3 +66,45 @@ accepted is the slow chain and the search before a refusal, and these calls are 
 - From another project: the README's example, slow/importer.sh, and ten more ways of writing to a
   block. They all prove with no steps. The "1 unproved guard" that an importer is told of is the
   range in `Arena.contents`, and none of my calls made it fail.
+
+## 2027-01-09, a second review, of commit ab47d81
+I found no new bug. The code hasn't changed since the review above, so its bug is still open.
+
+### For the owner to decide
+1. **Should one small hole hide all the holes that fit?** In the bins it does, and a large
+   allocation can then be refused where the chain serves it. In a new heap of 64 MiB, allocate 500
+   bytes, then 0 bytes, and then 60,000 records of 520. Free every other record, from the first, and
+   then the block of 500. Allocate 30,000 records again, and then 30 MiB.
+   - The chain refills all 30,000 holes, and has room for the 30 MiB. So do the bins, if the block
+     of 500 isn't freed.
+   - With it freed, the bins refill **none** of them, and refuse the 30 MiB with `:no_room`, though
+     33.8 MiB are free.
+
+   No rule promises which gap is taken, and this choice keeps those allocations quick. It's also far
+   milder with random lengths and frees, where 85% or more of the new records went into holes.
+2. **Is growing in place allowed to be this slow in the chain?** The ticket for resizing let it
+   search as a free does, but a table that grows pays for that search each time that its size
+   changes. In 64 MiB, allocate 300,000 blocks of 40 bytes and then an empty table, and free every
+   other one of the first 200,000. Growing the table by 16 bytes, 100,000 times, took **68 s** in
+   the chain and 1 ms in the bins, though nothing but free space came after it.
+3. **Does the package have to run as JavaScript or Wasm?** README.md allows a heap of 2 GiB, and
+   names no target. Under `stet test --js` and `--wasm`, making one runs out of memory, so three
+   tests fail. The other 54 pass, and a heap of 2,047 MiB works. In JavaScript, that's the
+   toolchain's limit on the size of a list.
+
+### What I tried
+- Large heaps, since the last review's random runs stopped at 64 KiB. I made 3,000 runs of 1,500
+  calls against a model of my own, in heaps of 128 KiB to 2 GiB, with lengths near each power of two
+  and each gap's size. They checked the refusals, both layouts' lists, `blocks()`, `misfits`,
+  `unconverted_bytes` and both ends of each block's contents.
+- The speed of 30 loads like a server's, in each layout, and with a conversion running either way,
+  paused halfway or reversed again and again. A free and an allocation together averaged at most
+  3 µs, or 17 µs in a heap so crowded that it refused some.
+- Tables that grow by `reallocate`, up to eight in turn or among short-lived blocks. The chain
+  copied up to 5.4 GiB where the bins copied 84 MiB, but no run took a second.
+- `free_many` of 4 million blocks, oldest first, newest first and shuffled. It took at most 1.8
+  times as long as single frees. Steps across gaps of 290 MiB took 12 ns a block.
+- 99 tasks sharing one heap, while another stepped and reversed it. No block was damaged.
+- A caller's slips, such as writing through a borrow after a free, editing a copy of the heap,
+  replacing a block's slice and setting `frontier`. The compiler refuses each.
+- The demo, the benchmark at six sizes, and `stet release`, which passes.
