@@ -128,6 +128,14 @@ pub spec fn Heap.has_no_room(self, length: Size) -> Bool {
   }
 }
 
+// The bins promise more to an allocation of such a length.
+pub spec fn is_short(length: Int) -> Bool { length <= 65_536 }
+
+// There's a gap for a block of this length, on the binned side of the frontier.
+pub spec fn Heap.bins_have_room(self, length: Size) -> Bool {
+  any address in 0..@frontier { @has_room_at(address, length) }
+}
+
 // An empty heap. Its size is rounded down to a multiple of 16, and 16 of those bytes are reserved.
 pub fn Heap.new(size: HeapSize, layout: Layout) -> Heap {
   claim every address: Address { result.held(address) is none }
@@ -175,6 +183,11 @@ pub fn Heap.allocate(edit self, length: Size) -> Address fails AllocateError {
   claim if succeeds
       and any address in @frontier..@arena.end() { (old self).has_room_at(address, length) } {
     arena.worked_at_most(reads: 18 + 6 * too_small, writes: 9, searches: 0)
+  }
+
+  // While the bins have room for a short block, its work has a fixed limit.
+  claim if is_short(length) and (old self).bins_have_room(length) {
+    succeeds and arena.worked_at_most(reads: 5, writes: 9, searches: 0)
   }
 
   claim @frontier == old @frontier and @target == old @target
