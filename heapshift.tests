@@ -97,6 +97,67 @@ test "a block that fits is found behind a smaller one in the same bin" {
   expect heap.allocate(524) == larger
 }
 
+test "a slightly smaller hole doesn't hide the many that fit exactly" {
+  var heap = Heap.new(64 << 20, :binned), records = List<Address>(), holes = Set<Address>()
+  smaller = heap.allocate(500)
+  _ = heap.allocate(0)
+  for _ in 0..60_000 { records.push(heap.allocate(520)) }
+  for at in 0..records.size by 2 {
+    heap.free(records[at])
+    holes.add(records[at])
+  }
+
+  heap.free(smaller)
+  for _ in 0..30_000 {
+    is_refilled = holes.has(heap.allocate(520))
+    expect is_refilled
+  }
+
+  expect heap.allocate(30 << 20) == 31_680_544
+}
+
+fn six_blocks(layout: Layout) -> Heap {
+  var heap = Heap.new(1 << 20, layout)
+  for (length, address) in [(500, 16), (0, 528), (520, 544), (0, 1072), (10, 1088), (0, 1104)] {
+    expect heap.allocate(length) == address
+  }
+
+  heap
+}
+
+test "two holes of nearly the same size each go to a block of just that size" {
+  var heap = six_blocks(:binned)
+  for address in [544, 16] { heap.free(address) }
+  expect heap.allocate(520) == 544 and heap.allocate(500) == 16
+}
+
+test "a reallocation moves to a binned hole of just its size" {
+  var heap = six_blocks(:binned)
+  for address in [544, 16] { heap.free(address) }
+  heap.bytes(1088).copy_from("0123456789")
+  expect heap.reallocate(1088, 520) == 544 and heap.bytes(544).starts_with("0123456789")
+}
+
+test "midway, a binned hole of just the size is taken before the chain's room" {
+  var heap = six_blocks(:chain)
+  heap.convert_to(:binned)
+  heap.step(4)
+  expect heap.frontier == 1088
+  heap.convert_to(each(Layout.all))
+  for address in [544, 16] { heap.free(address) }
+  expect heap.allocate(520) == 544 and heap.frontier == 1088
+}
+
+test "a block of 65,536 bytes still gets a hole of just its size" {
+  var heap = Heap.new(1 << 20, :binned)
+  for (length, address) in [(65_532, 16), (0, 65_552), (65_536, 65_568), (0, 131_120)] {
+    expect heap.allocate(length) == address
+  }
+
+  for address in [65_568, 16] { heap.free(address) }
+  expect heap.allocate(65_536) == 65_568
+}
+
 const half_gib = 1 << 29
 
 test "a block is a misfit from one byte past what a binned header can describe" {
