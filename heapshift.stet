@@ -136,6 +136,16 @@ pub spec fn Heap.bins_have_room(self, length: Size) -> Bool {
   any address in 0..@frontier { @has_room_at(address, length) }
 }
 
+// The block at this address is binned and free, and has just the size that this length needs.
+pub spec fn Heap.is_exact_fit(self, address: Address, length: Size) -> Bool {
+  blocks = @arena.model.blocks
+  blocks.is_free_in(:binned, address) and blocks.size(address) == needed(length)
+}
+
+pub spec fn Heap.has_exact_fit(self, length: Size) -> Bool {
+  any address: Address { @is_exact_fit(address, length) }
+}
+
 // An empty heap. Its size is rounded down to a multiple of 16, and 16 of those bytes are reserved.
 pub fn Heap.new(size: HeapSize, layout: Layout) -> Heap {
   claim every address: Address { result.held(address) is none }
@@ -188,6 +198,11 @@ pub fn Heap.allocate(edit self, length: Size) -> Address fails AllocateError {
   // While the bins have room for a short block, its work has a fixed limit.
   claim if is_short(length) and (old self).bins_have_room(length) {
     succeeds and arena.worked_at_most(reads: 5, writes: 9, searches: 0)
+  }
+
+  // A short block goes in a binned hole of just its size, if there is one.
+  claim if is_short(length) and (old self).has_exact_fit(length) {
+    succeeds and (old self).is_exact_fit(result, length)
   }
 
   claim @frontier == old @frontier and @target == old @target

@@ -112,6 +112,11 @@ pub fn Heap.reallocate(edit self, address: Address, length: Size) -> Address
     }
   }
 
+  // If a short block has to move, it goes in a binned hole of just its size, if there is one.
+  claim if is_live and is_short(length) and (old self).has_exact_fit(length) {
+    succeeds and (result == address or (old self).is_exact_fit(result, length))
+  }
+
   claim if succeeds {
     every other: Address {
       other == address or other == result or @held(other) == (old self).held(other)

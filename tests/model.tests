@@ -58,6 +58,17 @@ fn Trial.has_room(self, length: Size) -> Bool {
   @gaps().any(gap => gap.size >= size_of(length) and can_describe(@layout_at(gap.address), length))
 }
 
+// A block of up to 65,536 bytes has to go in a binned gap of just its size, if there is one.
+fn Trial.places_for(self, length: Size) -> List<Int> {
+  fits = @gaps().filter(gap => gap.size >= size_of(length))
+  exact = fits.filter(gap => gap.size == size_of(length) and @layout_at(gap.address) == :binned)
+  if length <= 65_536 and not exact.is_empty() {
+    exact.map(gap => gap.address)
+  } else {
+    fits.map(gap => gap.address)
+  }
+}
+
 fn Trial.allocate(edit self, length: Size) {
   layout = @target
   if not can_describe(layout, length) {
@@ -70,9 +81,10 @@ fn Trial.allocate(edit self, length: Size) {
     return
   }
 
-  frontier = @heap.frontier
-  @fill(@heap.allocate(length), length)
-  expect @heap.frontier == frontier
+  (places, frontier) = (@places_for(length), @heap.frontier)
+  address = @heap.allocate(length)
+  expect places.has(address) and @heap.frontier == frontier
+  @fill(address, length)
 }
 
 // Writes a new pattern in a block, and lists it.
@@ -195,12 +207,12 @@ fn Trial.reallocate(edit self, index: Int, length: Size) {
     return
   }
 
-  (gaps, frontier) = (@gaps(), @frontier_after(was, length))
+  (places, frontier) = (@places_for(length), @frontier_after(was, length))
   address = @heap.reallocate(was.address, length)
   if stays {
     expect address == was.address and @heap.frontier == frontier
   } else {
-    expect gaps.any(gap => gap.address == address and gap.size >= size_of(length))
+    expect places.has(address)
   }
 
   @check_kept(was, address, length)
@@ -387,6 +399,25 @@ test "the rules hold in the largest heap, with huge blocks" (layout: Layout, see
     trial.call(
       if rng.chance(0.25) { :allocate_huge(u8(rng.below(256))) } else { random_call(edit rng) }
     )
+  }
+}
+
+// Lengths that are far apart never compete for a hole, so these are all close to one power of two.
+test "the rules hold among blocks of nearly one size" (layout: Layout, seed: u32) {
+  var rng = random.new(seed)
+  for power in 6..=17 {
+    var trial = Trial.new(32 << power, layout)
+    for _ in 0..100 {
+      length = (1 << power) + rng.below(96) - 48
+      match rng.below(10) {
+        0..=2 => trial.allocate(length)
+        3..=4 => trial.call(:allocate(0))
+        5 if not trial.allocations.is_empty() =>
+          trial.reallocate(rng.below(trial.allocations.size), length)
+        6..=7 => trial.call(:free(u8(rng.below(256))))
+        else => trial.call(random_call(edit rng))
+      }
+    }
   }
 }
 
