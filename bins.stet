@@ -5,6 +5,7 @@
 part proofs/bins, proofs/flags
 
 import ./arena { Arena, first_block, is_resized, nowhere, worked_at_most }
+import ./bin_set { Bin, BinSet, bin_count }
 import ./chain { Chain, count_too_small }
 import ./header { BlockSize, Header, Layout, granule, max_heap_size, size_for }
 import ./proofs/model { Blocks, Links, Model, free_shape, no_free_bytes, rest_of_list, shape_of }
@@ -12,18 +13,14 @@ import ./proofs/changes { can_merge, has_fit, is_allocation, is_merge, needed }
 
 // Each doubling of the size is split into this many bins. Below 512 bytes, a bin has just one size.
 const bins_per_doubling = 16
-const bitmap_words = 7
-const bin_count = 64 * bitmap_words
-
-type Bin = Int where 0 <= it < bin_count
 
 pub type Bins {
   heads: [u32; bin_count] = [0; bin_count],
-  occupied: [u64; bitmap_words] = [0; bitmap_words],
+  occupied: BinSet = BinSet.new(),
   pub readonly free_bytes: Int = 0,
   history: ProofOnly<History> = proof_only(History {}),
 }
-  claim every bin in 0..bin_count { is_occupied(@occupied, bin) == (@heads[bin] != nowhere) }
+  claim every bin in 0..bin_count { @occupied.is_member(bin) == (@heads[bin] != nowhere) }
 
 pub fn Bins.new() -> Bins {
   claim every model: Model {
@@ -50,19 +47,19 @@ pub fn Bins.free_blocks(self, arena: Arena) -> List<Int> {
   proved require @is_sound(model)
   claim model.blocks.are_free_blocks(:binned, result)
 
-  var blocks = List<Int>()
-  for bin in 0..bin_count {
+  // No size belongs in bin 0.
+  var blocks = List<Int>(), bin: Bin = 0
+  loop {
     invariant every block: Int {
-      is_done = model.blocks.is_free_in(:binned, block) and bin_for(model.blocks.size(block)) < bin
+      is_done = model.blocks.is_free_in(:binned, block) and bin_for(model.blocks.size(block)) <= bin
       blocks.count_of(block) == if is_done { 1 } else { 0 }
     }
 
+    bin = @occupied.first_after(bin) else return blocks
     listed = arena.list_from(@heads[bin])
     proof list_has_its_bin(model, @heads, @history, bin, listed)
     blocks.append(listed)
   }
-
-  blocks
 }
 
 // Takes a free block that's large enough, and puts what isn't needed back in a bin. It may leave
@@ -215,10 +212,9 @@ pub fn Bins.insert(edit self, edit arena: Arena, block: Int, size: BlockSize) {
   arena.set_tag(block, size)
   arena.set_follows_free(block + size, true)
   @heads[bin] = u32(block)
-  @occupied[bin >> 6] |= u64(1) << (bin & 63)
+  @occupied.add(bin)
   @free_bytes += size
   @history = proof_only(@history.with_newest(block))
-  proof marking(old @occupied, @occupied, bin)
   proof inserting(was, arena.model, old self, @heads, u32(block))
 }
 
@@ -243,9 +239,8 @@ pub fn Bins.remove(edit self, edit arena: Arena, block: Int) -> Int {
   if back == nowhere {
     bin = bin_of(size)
     @heads[bin] = u32(next)
-    @occupied[bin >> 6] &= ~(u64(next == nowhere) << (bin & 63))
+    if next == nowhere { @occupied.remove(bin) }
     prove bin == bin_for(size)
-    proof unmarking(old @occupied, @occupied, bin, next == nowhere)
   } else {
     arena.set_next_link(back, next)
   }
@@ -283,7 +278,7 @@ fn Bins.find_fit(self, arena: Arena, size: BlockSize, chain: Chain) -> Size? {
   proof head_of(model, @heads, @history, bin)
   var block: Size = Int(@heads[bin])
   if block != nowhere and arena.header(block).size() >= size { return block }
-  if @occupied_after(bin) is some(later) {
+  if @occupied.first_after(bin) is some(later) {
     proof head_of(model, @heads, @history, later)
     proof bins_are_in_order(size, model.blocks.size(@heads[later]))
     return Int(@heads[later])
@@ -312,28 +307,6 @@ fn Bins.find_fit(self, arena: Arena, size: BlockSize, chain: Chain) -> Size? {
     if arena.header(block).size() >= size { return block }
     block = arena.next_link(block)
     entry = try chain.pass_too_small(arena, size, entry)
-  }
-
-  none
-}
-
-fn Bins.occupied_after(self, bin: Bin) -> Bin? {
-  claim if result is some(later) {
-    bin < later and @heads[later] != nowhere
-  } else {
-    every later in bin + 1..bin_count { @heads[later] == nowhere }
-  }
-
-  claim never panics
-
-  var wanted = ~u64(1) <<% (bin & 63)
-  for word in bin >> 6..bitmap_words {
-    invariant wanted == wanted_in(word, bin)
-
-    proof scanning(@occupied, bin, word)
-    found = @occupied[word] & wanted
-    if found != 0 { return word * 64 + found.trailing_zeros() }
-    wanted = u64.max_value()
   }
 
   none

@@ -37,7 +37,7 @@ pub fn BitTree.new(limit: Limit) -> BitTree {
   BitTree { levels }
 }
 
-fn bit(n: Size) -> u64 { u64(1) << (n & 63) }
+pub fn bit(n: Size) -> u64 { u64(1) << (n & 63) }
 
 fn highest_bit(word: u64) -> Int { word.bit_width() - 1 }
 

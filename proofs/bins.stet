@@ -263,44 +263,3 @@ proof fn bins_are_in_order(a: BlockSize, b: BlockSize) {
 
   later_bins_have_larger_blocks(a, b)
 }
-
-spec fn is_occupied(occupied: [u64; bitmap_words], bin: Int) -> Bool {
-  opaque
-
-  0 <= bin < bin_count and has_bit(occupied[bin / 64], bin % 64)
-}
-
-proof fn marking(before: [u64; bitmap_words], after: [u64; bitmap_words], bin: Bin) {
-  require after == before.with_item_at(bin >> 6, before[bin >> 6] | (u64(1) << (bin & 63)))
-  claim every other: Int {
-    is_occupied(after, other) == (other == bin or is_occupied(before, other))
-  }
-}
-
-proof fn unmarking(
-  before: [u64; bitmap_words],
-  after: [u64; bitmap_words],
-  bin: Bin,
-  is_empty: Bool,
-) {
-  require after == before.with_item_at(bin >> 6, before[bin >> 6] & ~(u64(is_empty) << (bin & 63)))
-  claim every other: Int {
-    is_occupied(after, other) == (is_occupied(before, other) and not (other == bin and is_empty))
-  }
-}
-
-// The bits that `occupied_after` looks at in a word, if it starts at this bin.
-spec fn wanted_in(word: Int, bin: Bin) -> u64 {
-  if word == bin >> 6 { ~u64(1) <<% (bin & 63) } else { u64.max_value() }
-}
-
-proof fn scanning(occupied: [u64; bitmap_words], bin: Bin, word: Int) {
-  require bin >> 6 <= word < bitmap_words
-
-  spec found = occupied[word] & wanted_in(word, bin)
-  spec first = word * 64 + found.trailing_zeros()
-  claim if found != 0 { bin < first and is_occupied(occupied, first) }
-  claim every later in word * 64..word * 64 + 64 {
-    if bin < later and is_occupied(occupied, later) { found != 0 }
-  }
-}

@@ -3,7 +3,7 @@
 part of bit_tree
 
 // Whether bit `n` of a level is set.
-spec fn is_set(words: [u64], n: Int) -> Bool {
+pub spec fn is_set(words: [u64], n: Int) -> Bool {
   opaque
 
   claim if result { 0 <= n < 64 * words.size }
@@ -13,7 +13,7 @@ spec fn is_set(words: [u64], n: Int) -> Bool {
 
 spec fn is_used(words: [u64], index: Int) -> Bool { 0 <= index < words.size and words[index] != 0 }
 
-spec fn summarizes(upper: [u64], lower: [u64]) -> Bool {
+pub spec fn summarizes(upper: [u64], lower: [u64]) -> Bool {
   every index: Int { is_set(upper, index) == is_used(lower, index) }
 }
 
