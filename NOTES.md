@@ -28,6 +28,10 @@
 10. Freeing a list frees every block that I listed, or it's refused and changes nothing, not even
     the frontier. A live block that I didn't list keeps its address, its length and its bytes.
 11. Freeing a list raises the heap's free bytes by exactly the number that it returns.
+12. If the bins have room for my allocation of up to 65,536 bytes, its work has a fixed limit,
+    however many holes there are.
+13. If a binned free block is exactly the size for my allocation of up to 65,536 bytes, I get such a
+    block. So does a reallocation that moves, and at any point of a conversion.
 
 ## Other rules
 - While the target is binned, a block that it couldn't describe is refused with `:too_long`, even if
@@ -40,9 +44,9 @@
 - Freeing a list leaves the blocks and the frontier that single frees in the list's order would. So
   it can convert up to two blocks for each address.
 - If a list of live blocks has several repeats, the refusal names the first to come a second time.
-- An allocation tries the bins before the chain, whichever way the conversion is going. If it has to
-  search a bin, it searches the chain in step, and takes the first fit that either has. It converts
-  no blocks.
+- An allocation tries the bins before the chain, whichever way the conversion is going. Only one of
+  more than 65,536 bytes may have to search a bin. Then it searches the chain in step, and takes the
+  first fit that either has. It converts no blocks.
 - `:no_room` only comes after a whole search, and each retry searches again.
 - A resized block has the size of a new block of that length. Growing takes bytes only from the
   front of the free block just after it. Shrinking frees the spare bytes at once, and they merge

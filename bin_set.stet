@@ -4,7 +4,8 @@
 
 import ./bit_tree { bit, is_set, summarizes }
 
-const word_count = 7
+// This is enough for the bin of a block that fills the largest heap.
+const word_count = 68
 const summary_words = (word_count + 63) / 64
 
 pub const bin_count = 64 * word_count

@@ -11,8 +11,13 @@ import ./header { BlockSize, Header, Layout, granule, max_heap_size, size_for }
 import ./proofs/model { Blocks, Links, Model, free_shape, no_free_bytes, rest_of_list, shape_of }
 import ./proofs/changes { can_merge, has_fit, is_allocation, is_merge, needed }
 
-// Each doubling of the size is split into this many bins. Below 512 bytes, a bin has just one size.
+// Each size up to this has a bin to itself, so that any block in that bin is an exact fit.
+const largest_exact_size = size_for(65_536)
+
+// Larger sizes share bins, and each doubling of the size is split into this many.
 const bins_per_doubling = 16
+const first_shared_bin = largest_exact_size / granule + 1
+const first_shared_class = class_of(largest_exact_size + granule)
 
 pub type Bins {
   heads: [u32; bin_count] = [0; bin_count],
@@ -30,8 +35,13 @@ pub fn Bins.new() -> Bins {
   Bins {}
 }
 
-// Like a float, a bin keeps the top five bits of the size, and how far they were shifted.
 fn bin_of(size: BlockSize) -> Bin {
+  if size <= largest_exact_size { return size / granule }
+  first_shared_bin + class_of(size) - first_shared_class
+}
+
+// Like a float, a class keeps the top five bits of the size, and how far they were shifted.
+fn class_of(size: BlockSize) -> Int {
   granules = u32(size) / granule
   shift = (granules >> 5).bit_width()
   shift * bins_per_doubling + Int(granules >> shift)
@@ -251,10 +261,10 @@ pub fn Bins.remove(edit self, edit arena: Arena, block: Int) -> Int {
   size
 }
 
-// This takes constant time, unless every later bin is empty. Then the size's own bin is searched,
-// since giving up would refuse a request that there's room for. Midway through a conversion the
-// chain may have room instead, and either list may be long, so this goes along both in step, and
-// returns none if the chain's has a fit first.
+// This takes constant time, unless the size shares its bin and every later bin is empty. Then its
+// own bin is searched, since giving up would refuse a request that there's room for. Midway through
+// a conversion the chain may have room instead, and either list may be long, so this goes along
+// both in step, and returns none if the chain's has a fit first.
 fn Bins.find_fit(self, arena: Arena, size: BlockSize, chain: Chain) -> Size? {
   spec model = arena.model
   spec chain_has_room = has_fit(model.blocks, :chain, size)

@@ -86,15 +86,17 @@ test "the bins give out a hole of the right size, and spare a larger one" {
   expect heap.allocate(12) == 80
 }
 
-test "a block that fits is found behind a smaller one in the same bin" {
-  var heap = Heap.new(16 + 528 + 16 + 512, :binned)
-  larger = heap.allocate(524)
+// Only the longer of these lengths shares a bin with the one that's 16 bytes shorter.
+test "a block that fits is found behind one that's just too small" {
+  length = each(524, 65_580)
+  var heap = Heap.new(16 + (length + 4) + 16 + (length - 12), :binned)
+  larger = heap.allocate(length)
   _ = heap.allocate(0)
-  smaller = heap.allocate(508)
+  smaller = heap.allocate(length - 16)
   heap.free(larger)
   heap.free(smaller)
-  expect heap.allocate(525) fails :no_room
-  expect heap.allocate(524) == larger
+  expect heap.allocate(length + 1) fails :no_room
+  expect heap.allocate(length) == larger
 }
 
 test "a slightly smaller hole doesn't hide the many that fit exactly" {
@@ -247,25 +249,27 @@ test "both sides give out blocks midway" {
   expect heap.picture() == "B1 B1 C1 C1"
 }
 
-// These holes are in the same bin as the blocks that are wanted, and are just too small for them.
-// If each allocation passed them all, this would take minutes, and fail by its time limit.
+// These holes are just too small for the blocks that are wanted, and the longer ones share a bin
+// with them. If each allocation passed them all, this would fail by its time limit.
 test "allocations midway aren't slowed by holes in the bins, while the chain has room" {
-  (from, to, budget) = each((Layout.chain, Layout.binned, 180_000), (:binned, :chain, 1))
-  var heap = Heap.new(1 << 30, from), holes = List<Address>()
-  for _ in 0..100_000 {
-    holes.push(heap.allocate(4092))
+  (size, count, length) = each((1 << 30, 100_000, 4096), (2047 << 20, 16_000, 65_568))
+  (from, to, budget) = each((Layout.chain, Layout.binned, count * 18 / 10), (:binned, :chain, 1))
+  var heap = Heap.new(size, from), holes = List<Address>()
+  for _ in 0..count {
+    holes.push(heap.allocate(length - 4))
     _ = heap.allocate(40)
   }
 
   for hole in holes { heap.free(hole) }
   heap.convert_to(to)
   heap.step(budget)
-  for _ in 0..100_000 { expect heap.allocate(4096) >= heap.frontier }
+  for _ in 0..count { expect heap.allocate(length) >= heap.frontier }
 }
 
 // And the other way around: here only the bins have room, just behind a hole that's too small.
 test "allocations midway aren't slowed by holes in the chain, while the bins have room" {
-  lengths = List.filled(100_000, 524) + [508] + List.filled(100_000, 12)
+  (count, wanted) = each((100_000, 524), (10_000, 65_580))
+  lengths = List.filled(count, wanted) + [wanted - 16] + List.filled(100_000, 12)
   var heap = Heap.new(16 + lengths.sum(length => length + 4 + 16), :chain), holes = List<Address>()
   for length in lengths {
     holes.push(heap.allocate(length))
@@ -274,8 +278,8 @@ test "allocations midway aren't slowed by holes in the chain, while the bins hav
 
   for hole in holes { heap.free(hole) }
   heap.convert_to(:binned)
-  heap.step(2 * 100_001)
-  for _ in 0..100_000 { expect heap.allocate(524) < heap.frontier }
+  heap.step(2 * (count + 1))
+  for _ in 0..count { expect heap.allocate(wanted) < heap.frontier }
 }
 
 test "a conversion is refused until the block that it names is freed" {

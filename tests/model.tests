@@ -486,13 +486,15 @@ test "the rules hold for every resize in a small heap" {
 }
 
 // A search that gave up early would only show in a long list. So this leaves many holes that are
-// just too small, all in one bin, and one that fits, at any depth among them.
+// just too small, and one that fits, at any depth among them. At the longer length, they all share
+// one bin.
 test "the only hole that fits is found, however many smaller ones come first" {
   holes = each(1, 2, 3, 4, 9, 70, 300)
   fitting = each(0, holes / 2, holes - 1)
-  var trial = Trial.new(16 + holes * (512 + 16) + 16, each(Layout.all))
+  length = each(524, 65_580)
+  var trial = Trial.new(16 + holes * (length - 12 + 16) + 16, each(Layout.all))
   for index in 0..holes {
-    trial.allocate(if index == fitting { 524 } else { 508 })
+    trial.allocate(if index == fitting { length } else { length - 16 })
     trial.allocate(0)
   }
 
@@ -503,9 +505,9 @@ test "the only hole that fits is found, however many smaller ones come first" {
   // The holes are all in one layout, or are split between the two.
   trial.convert_to(if trial.target == :chain { :binned } else { :chain })
   trial.step(each(0, holes))
-  trial.allocate(525)
-  trial.allocate(524)
-  trial.allocate(524)
+  trial.allocate(length + 1)
+  trial.allocate(length)
+  trial.allocate(length)
   expect trial.allocations.count(allocation => allocation.length > 0) == 1
   trial.check_free_blocks()
 }
