@@ -2,6 +2,8 @@
 // and a summary with a bit for each word of those that isn't zero. A BitTree has more levels than
 // so few bins need, and every allocation and free would pay for them.
 
+part proofs/bin_set
+
 import ./bit_tree { bit, is_set, summarizes }
 
 // This is enough for the bin of a block that fills the largest heap.
@@ -63,15 +65,29 @@ pub fn BinSet.first_after(self, bin: Bin) -> Bin? {
 
   claim never panics
 
+  proof scanning(@words, bin, bin >> 6)
+  proof members_are_in_used_words(self)
   later = @words[bin >> 6] & bits_after(bin)
-  if later != 0 { return (bin & ~63) + later.trailing_zeros() }
+  if later != 0 { return (bin >> 6) * 64 + later.trailing_zeros() }
   index = try @used_word_after(bin >> 6)
+  proof scanning(@words, bin, index)
   index * 64 + @words[index].trailing_zeros()
 }
 
 fn BinSet.used_word_after(self, index: Size) -> Size? {
+  claim if result is some(first) { is_set(@summary, first) and index < first }
+  claim every other in index + 1..word_count {
+    if is_set(@summary, other) { result is some(first) and first <= other }
+  }
+
+  claim never panics
+
   var wanted = bits_after(index)
   for at in index >> 6..summary_words {
+    invariant wanted == wanted_in(at, index)
+    invariant every other in index + 1..at * 64 { not is_set(@summary, other) }
+
+    proof scanning(@summary, index, at)
     found = @summary[at] & wanted
     if found != 0 { return at * 64 + found.trailing_zeros() }
     wanted = u64.max_value()

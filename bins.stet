@@ -9,7 +9,9 @@ import ./bin_set { Bin, BinSet, bin_count }
 import ./chain { Chain, count_too_small }
 import ./header { BlockSize, Header, Layout, granule, max_heap_size, size_for }
 import ./proofs/model { Blocks, Links, Model, free_shape, no_free_bytes, rest_of_list, shape_of }
-import ./proofs/changes { can_merge, has_fit, is_allocation, is_merge, needed }
+import ./proofs/changes {
+  can_merge, has_exact_fit, has_fit, is_allocation, is_exact_fit, is_merge, needed,
+}
 
 // Each size up to this has a bin to itself, so that any block in that bin is an exact fit.
 const largest_exact_size = size_for(65_536)
@@ -52,6 +54,11 @@ pub proof fn later_bins_have_larger_blocks(a: BlockSize, b: BlockSize) {
   claim if bin_of(a) < bin_of(b) { a < b } by bits
 }
 
+// And why it never has to search for a size that has a bin to itself.
+pub proof fn small_sizes_share_no_bin(a: BlockSize, b: BlockSize) {
+  claim if a <= largest_exact_size and bin_of(a) == bin_of(b) { a == b } by bits
+}
+
 pub fn Bins.free_blocks(self, arena: Arena) -> List<Int> {
   spec model = arena.model
   proved require @is_sound(model)
@@ -65,6 +72,7 @@ pub fn Bins.free_blocks(self, arena: Arena) -> List<Int> {
       blocks.count_of(block) == if is_done { 1 } else { 0 }
     }
 
+    proof empty_bins_have_no_blocks(model, @heads, @history)
     bin = @occupied.first_after(bin) else return blocks
     listed = arena.list_from(@heads[bin])
     proof list_has_its_bin(model, @heads, @history, bin, listed)
@@ -101,6 +109,13 @@ pub fn Bins.allocate(edit self, edit arena: Arena, length: Size, chain: Chain) -
     } else {
       worked_at_most(reads: 13 + 4 * too_small, writes: 9, searches: 0)
     }
+  }
+
+  spec has_own_bin = needed(length) <= largest_exact_size
+  claim if has_own_bin and can_serve { result is not none }
+  claim if succeeds and has_own_bin { worked_at_most(reads: 5, writes: 9, searches: 0) }
+  claim if has_own_bin and has_exact_fit(was.blocks, needed(length)) {
+    result is some(block) and is_exact_fit(was.blocks, block, needed(length))
   }
 
   claim never panics
@@ -280,12 +295,20 @@ fn Bins.find_fit(self, arena: Arena, size: BlockSize, chain: Chain) -> Size? {
     worked_at_most(reads: 9 + 4 * too_small, writes: 0, searches: 0)
   }
 
+  spec has_own_bin = size <= largest_exact_size
+  claim if has_own_bin and has_fit(model.blocks, :binned, size) { result is not none }
+  claim if succeeds and has_own_bin { worked_at_most(reads: 1, writes: 0, searches: 0) }
+  claim if has_own_bin and has_exact_fit(model.blocks, size) {
+    result is some(block) and is_exact_fit(model.blocks, block, size)
+  }
+
   claim never panics
   claim terminates
 
   bin = bin_of(size)
   prove bin == bin_for(size)
   proof head_of(model, @heads, @history, bin)
+  proof if has_own_bin { head_fits_exactly(model, @heads, @history, size) }
   var block: Size = Int(@heads[bin])
   if block != nowhere and arena.header(block).size() >= size { return block }
   if @occupied.first_after(bin) is some(later) {
@@ -298,6 +321,10 @@ fn Bins.find_fit(self, arena: Arena, size: BlockSize, chain: Chain) -> Size? {
   var entry = chain.rover
   while block != nowhere {
     invariant block == nowhere or model.blocks.is_free_in(:binned, block)
+    invariant if has_own_bin {
+      block == nowhere and worked_at_most(reads: 1, writes: 0, searches: 0)
+    }
+
     invariant every fit: Int {
       if model.blocks.is_free_in(:binned, fit) and model.blocks.size(fit) >= size {
         reaches(model.nexts, @history, block, fit)

@@ -138,8 +138,7 @@ pub spec fn Heap.bins_have_room(self, length: Size) -> Bool {
 
 // The block at this address is binned and free, and has just the size that this length needs.
 pub spec fn Heap.is_exact_fit(self, address: Address, length: Size) -> Bool {
-  blocks = @arena.model.blocks
-  blocks.is_free_in(:binned, address) and blocks.size(address) == needed(length)
+  changes.is_exact_fit(@arena.model.blocks, address, needed(length))
 }
 
 pub spec fn Heap.has_exact_fit(self, length: Size) -> Bool {
@@ -196,9 +195,9 @@ pub fn Heap.allocate(edit self, length: Size) -> Address fails AllocateError {
   }
 
   // While the bins have room for a short block, its work has a fixed limit.
-  claim if is_short(length) and (old self).bins_have_room(length) {
-    succeeds and arena.worked_at_most(reads: 5, writes: 9, searches: 0)
-  }
+  spec is_quick = is_short(length) and (old self).bins_have_room(length)
+  claim if is_quick { succeeds }
+  claim if succeeds and is_quick { arena.worked_at_most(reads: 5, writes: 9, searches: 0) }
 
   // A short block goes in a binned hole of just its size, if there is one.
   claim if is_short(length) and (old self).has_exact_fit(length) {

@@ -35,9 +35,9 @@ spec fn History.with_newest(self, block: Int) -> History {
 spec fn bin_for(size: Int) -> Int {
   opaque
 
-  claim 0 <= result < bin_count
+  claim 0 < result < bin_count
 
-  if 0 < size <= max_heap_size and size % granule == 0 { bin_of(size) } else { 0 }
+  if 0 < size <= max_heap_size and size % granule == 0 { bin_of(size) } else { 1 }
 }
 
 spec fn is_in_bin(blocks: Blocks, bin: Int, block: Int) -> Bool {
@@ -256,6 +256,39 @@ proof fn fits_are_listed(model: Model, heads: [u32; bin_count], history: History
     head_reaches(model, heads, history, block)
     bins_are_in_order(model.blocks.size(block), size)
   }
+}
+
+proof fn empty_bins_have_no_blocks(model: Model, heads: [u32; bin_count], history: History) {
+  require are_linked(model, heads, history)
+  claim every block: Int {
+    if model.blocks.is_free_in(:binned, block) {
+      heads[bin_for(model.blocks.size(block))] != nowhere
+    }
+  } by {
+    head_reaches(model, heads, history, block)
+  }
+}
+
+// If a size has a bin to itself, that starts with an exact fit, unless there's none anywhere.
+proof fn head_fits_exactly(
+  model: Model,
+  heads: [u32; bin_count],
+  history: History,
+  size: BlockSize,
+) {
+  spec head = Int(heads[bin_for(size)])
+
+  require are_linked(model, heads, history) and size <= largest_exact_size
+
+  claim if head == nowhere {
+    not has_exact_fit(model.blocks, size)
+  } else {
+    is_exact_fit(model.blocks, head, size)
+  }
+
+  empty_bins_have_no_blocks(model, heads, history)
+  head_of(model, heads, history, bin_for(size))
+  if head != nowhere { small_sizes_share_no_bin(size, model.blocks.size(head)) }
 }
 
 proof fn bins_are_in_order(a: BlockSize, b: BlockSize) {

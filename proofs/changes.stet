@@ -19,6 +19,14 @@ pub spec fn has_fit(blocks: Blocks, layout: Layout, size: Int) -> Bool {
   }
 }
 
+pub spec fn is_exact_fit(blocks: Blocks, block: Int, size: Int) -> Bool {
+  blocks.is_free_in(:binned, block) and blocks.size(block) == size
+}
+
+pub spec fn has_exact_fit(blocks: Blocks, size: Int) -> Bool {
+  any block: Int { is_exact_fit(blocks, block, size) }
+}
+
 // The front of a free block has become a live one, and any rest of it is still free.
 pub spec fn is_allocation(before: Blocks, after: Blocks, block: Int, length: Int) -> Bool {
   opaque
