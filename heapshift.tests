@@ -543,6 +543,16 @@ test "a list that has a block twice is refused, and nothing is freed" {
   expect heap.free_many([16, 240, 128]) == 336
 }
 
+test "a refusal for a repeat doesn't say that a live block isn't live" {
+  var heap = four_blocks(each(Layout.all))
+  heap.free_many([16, 128, 16]) catch refusal {
+    expect heap.is_live(16) and "{refusal}" == "the address 16 is listed twice"
+    return
+  }
+
+  panic("a repeat has to be refused")
+}
+
 test "an empty list frees nothing, and small blocks count their headers and padding" {
   layout = each(Layout.all)
   var heap = Heap.new(1024, layout)
