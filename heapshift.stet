@@ -92,6 +92,11 @@ pub type Heap {
       (old self).held(address) is none or @held(address) == (old self).held(address)
     }
   }
+  // No call says that a live block isn't live, since an owner who believed it would leak the block.
+  // proved.stet says so of `bytes`, and the other three can't fail that way.
+  claim every pub method except [bytes, allocate, convert_to, step] {
+    if fails NotLive(refusal) { (old self).held(refusal.address) is none }
+  }
   // The heap never grows or shrinks.
   claim every pub method except [bytes] { @arena.model.blocks.end == old @arena.model.blocks.end }
 

@@ -1,14 +1,14 @@
 // Rules about several calls, in terms of only the calls that a user makes. This file is only here
 // for its proofs, and the package's users can't import it.
 
-import ./heapshift { Address, Heap, Layout }
+import ./heapshift { Address, Heap, Layout, NotLive }
 
 // The other claims say what a block has `held`, and that's just what `bytes` gives.
 pub proof fn bytes_are_what_is_held(heap: Heap, address: Address) {
   claim if heap.held(address) is some(contents) {
     heap.bytes(address) == contents
   } else {
-    heap.bytes(address) fails
+    heap.bytes(address) fails NotLive { address }
   }
 }
 
