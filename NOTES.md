@@ -1,12 +1,7 @@
 # Notes
 
 ## Open questions about the spec
-1. What should `free_many` do with a live block's address that's listed twice? The ticket doesn't
-   say. For now it's refused with `NotLive`, as a second free would be, and nothing changes, so the
-   block that it names is still live. Freeing the block once would hide a double free.
-2. Which address is named if a list has both a repeat and an address that isn't live? For now it's
-   the one that isn't live, as the ticket's words have it, so 16, 16, 7 names 7. Single frees would
-   stop at the second 16.
+None.
 
 ## Rules that must always hold
 1. My live blocks never move unless I reallocate them, and their bytes change only when I write
@@ -32,6 +27,8 @@
     however many holes there are.
 13. If a binned free block is exactly the size for my allocation of up to 65,536 bytes, I get such a
     block. So does a reallocation that moves, and at any point of a conversion.
+14. I'm only told that an address isn't live if it isn't. I'm told that one is listed twice exactly
+    when all are live and one of them repeats.
 
 ## Other rules
 - While the target is binned, a block that it couldn't describe is refused with `:too_long`, even if
@@ -43,7 +40,6 @@
   part of the free, and no step's budget pays for it. It can finish a conversion.
 - Freeing a list leaves the blocks and the frontier that single frees in the list's order would. So
   it can convert up to two blocks for each address.
-- If a list of live blocks has several repeats, the refusal names the first to come a second time.
 - An allocation tries the bins before the chain, whichever way the conversion is going. Only one of
   more than 65,536 bytes may have to search a bin. Then it searches the chain in step, and takes the
   first fit that either has. It converts no blocks.

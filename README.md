@@ -43,7 +43,7 @@ fn main() {
 | `resize(address, length)` | Changes a block's length in place, or fails with `:too_long` or `:cant_grow`. It grows only into a free block just after it, and can always shrink. Added bytes aren't zeroed. |
 | `longest_length(address)` | Gives the greatest length that `resize` would accept now, in constant time. |
 | `reallocate(address, length)` | Resizes a block if it can, and otherwise copies it to a new block and frees the old one. Returns its address, or fails with `:too_long` or `:no_room`. |
-| `free_many(addresses)` | Frees all the listed blocks, and returns how many bytes became free, counting headers and padding. Or it fails with `NotLive`, and frees none. |
+| `free_many(addresses)` | Frees all the listed blocks, and returns how many bytes became free, counting headers and padding. Or it fails with `NotLive` or `ListedTwice`, and frees none. |
 | `misfits(layout)` | Warns which blocks that layout can't describe, in constant time. |
 | `convert_to(layout)` | Starts or reverses a conversion, in constant time, or fails with the first `Misfit`. |
 | `step(budget)` | Converts at most `budget` blocks, and returns how many it did. |
@@ -54,9 +54,9 @@ A binned header can't describe a live block of 512 MiB or more. The chain can de
 going back to it is never refused. If a block of 512 MiB or more finds no room on the way back to
 the chain, it's worth asking for again after more steps, since only the chain's side can hold it.
 
-`free_many` takes addresses in any order, and a refusal names the first one that isn't live. If they
-all are but one is listed twice, that's a double free, and is refused with `NotLive` too. It names
-the first address to come a second time, whose block is still live, as all the others are.
+`free_many` takes addresses in any order, and `NotLive` names the first one that isn't live. If they
+all are but one repeats, that's a double free, and is refused with `ListedTwice`. It names the first
+address to come a second time, whose block is still live, as all the others are.
 
 As with `malloc`, a freed address may be given out again, and a stale copy of it then refers to the
 new block. That includes the old address of a block that `reallocate` has moved.
@@ -112,11 +112,12 @@ write in their blocks. They're proved of the real bytes, links and bitmaps.
   and overlaps no other.
 - **A bad address is refused.** `free`, `bytes`, `resize`, `longest_length` and `reallocate` fail
   with `NotLive` exactly when no live block has the address, and then change nothing.
-- **`free_many` frees every listed block, or changes nothing,** not even the frontier. It's refused
-  exactly when an address isn't live or is listed twice. It names the first that isn't live, or if
-  they all are, the first to come a second time. A success leaves the same heap as single frees in
-  the list's order would, and every block that wasn't listed keeps its address, its length and its
-  bytes. It returns the total size of the listed blocks, and the free bytes rise by exactly that.
+- **`free_many` frees every listed block, or changes nothing,** not even the frontier. It fails with
+  `NotLive` exactly when an address isn't live, and names the first. It fails with `ListedTwice`
+  exactly when all are live and one repeats, and names the first to come a second time. A success
+  leaves the same heap as single frees in the list's order would, and every block that wasn't listed
+  keeps its address, its length and its bytes. It returns the total size of the listed blocks, and
+  the free bytes rise by exactly that.
 - **A step keeps to its budget.** It converts exactly as many blocks as it reports, and never more
   than its budget. It only stops short if every block is converted. For each block, it reads at most
   6 of the heap's words, writes at most 7, and searches the index of live blocks at most once.

@@ -57,6 +57,13 @@ NotLive is Shown {
   fn text(self) -> Text { "no live block has the address {@address}" }
 }
 
+// A list has this address more than once, though all of its addresses are live.
+pub data ListedTwice { address: Address }
+
+ListedTwice is Shown {
+  fn text(self) -> Text { "the address {@address} is listed twice" }
+}
+
 // A live block that's longer than a layout's header can describe.
 pub data Misfit { address: Address, length: Size, layout: Layout }
 
@@ -288,20 +295,21 @@ fn after_free(take heap: Heap, address: Address) -> Heap {
 }
 
 // Frees all of these blocks, in order, or none of them. Returns how many bytes became free,
-// counting headers and padding. It fails with the first address that isn't live, or if they all
-// are, with the first that comes a second time.
-pub fn Heap.free_many(edit self, addresses: [Address]) -> ignorable Size fails NotLive {
+// counting headers and padding. It fails with `NotLive` for the first address that isn't live, or
+// if they all are, with `ListedTwice` for the first that comes a second time.
+pub fn Heap.free_many(edit self, addresses: [Address]) -> ignorable Size
+    fails NotLive | ListedTwice {
   spec was = old @arena.model.blocks
   spec not_live = addresses.find_where(address => (old self).held(address) is none)
   claim succeeds == (not_live is none and arena.are_distinct(addresses, addresses.size))
   claim if fails { identical(self, old self) }
-  claim if fails refusal {
-    if not_live is some(at) {
-      refusal.address == addresses[at]
-    } else {
-      any at in 0..addresses.size {
-        arena.is_first_repeat(addresses, at) and refusal.address == addresses[at]
-      }
+  claim (fails NotLive(_)) == (not_live is not none)
+  claim (fails ListedTwice(_))
+    == (not_live is none and not arena.are_distinct(addresses, addresses.size))
+  claim if fails NotLive(refusal) { not_live is some(at) and refusal.address == addresses[at] }
+  claim if fails ListedTwice(refusal) {
+    any at in 0..addresses.size {
+      arena.is_first_repeat(addresses, at) and refusal.address == addresses[at]
     }
   }
 
@@ -321,7 +329,7 @@ pub fn Heap.free_many(edit self, addresses: [Address]) -> ignorable Size fails N
     if not @is_live(address) { fail NotLive { address } }
   }
 
-  if @arena.find_repeat(addresses) is some(at) { fail NotLive { address: addresses[at] } }
+  if @arena.find_repeat(addresses) is some(at) { fail ListedTwice { address: addresses[at] } }
 
   var freed = 0
   for at, address in addresses {

@@ -536,11 +536,28 @@ test "a list is refused by its first address that isn't live, and nothing is fre
 test "a list that has a block twice is refused, and nothing is freed" {
   var heap = four_blocks(each(Layout.all))
   before = heap.blocks()
-  expect heap.free_many([16, 16]) fails NotLive { address: 16 }
-  expect heap.free_many([16, 240, 128, 240, 16]) fails NotLive { address: 240 }
+  expect heap.free_many([16, 16]) fails ListedTwice { address: 16 }
+  expect heap.free_many([16, 240, 128, 240, 16]) fails ListedTwice { address: 240 }
   expect heap.free_many([16, 16, 7]) fails NotLive { address: 7 }
   expect heap.blocks() == before and heap.are_still_filled([16, 128, 240, 352])
   expect heap.free_many([16, 240, 128]) == 336
+}
+
+test "a list is only told of a repeat if all of its addresses are live" {
+  layout = each(Layout.all)
+  var heap = Heap.new(1024, layout)
+  expect (heap.allocate(100), heap.allocate(100)) == (16, 128)
+  for address in [16, 128] { heap.bytes(address).fill(u8(address / 16)) }
+  repeats: List<(List<Address>, Address)> = [([16, 128, 16], 16), ([16, 128, 128, 16], 128)]
+  for (addresses, address) in repeats {
+    expect heap.free_many(addresses) fails ListedTwice { address }
+    expect heap.are_still_filled([16, 128]) and heap.free_bytes(layout) == 784
+  }
+
+  expect heap.free_many([16, 16, 7]) fails NotLive { address: 7 }
+  expect heap.are_still_filled([16, 128]) and heap.free_bytes(layout) == 784
+  heap.free(128)
+  expect heap.free_many([128, 128]) fails NotLive { address: 128 }
 }
 
 test "a refusal for a repeat doesn't say that a live block isn't live" {
@@ -566,8 +583,9 @@ test "a list merges across the frontier, which only moves if the list is accepte
   heap.convert_to(:binned)
   heap.step(2)
   expect heap.frontier == 240
-  address = each(1000, 128)
-  expect heap.free_many([128, 240, address]) fails NotLive { address }
+  expect heap.free_many([128, 240, 1000]) fails NotLive { address: 1000 }
+  expect heap.frontier == 240
+  expect heap.free_many([128, 240, 128]) fails ListedTwice { address: 128 }
   expect heap.frontier == 240
   expect heap.free_many([128, 240]) == 224 and heap.frontier == 352
   expect heap.holes(:binned) == [(128, 224)] and heap.holes(:chain) == [(464, 560)]

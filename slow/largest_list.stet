@@ -1,6 +1,6 @@
 // Frees the longest list that a heap can accept, and times a shuffled list beside single frees.
 
-import heapshift { Address, Heap, Layout }
+import heapshift { Address, Heap, Layout, ListedTwice }
 import random
 
 const heap_size = 1 << 31
@@ -12,7 +12,7 @@ fn allocate_many(edit heap: Heap, count: Size, length: Size) -> List<Address> {
 }
 
 fn check_refused(edit heap: Heap, addresses: [Address], named: Address) {
-  heap.free_many(addresses) catch refusal {
+  heap.free_many(addresses) catch ListedTwice(refusal) {
     if refusal.address != named { panic("the refusal named {refusal.address}") }
     return
   }

@@ -132,7 +132,12 @@ fn Trial.bad_address(self, addresses: [Int]) -> Int? {
 fn Trial.free_many(edit self, addresses: [Int]) {
   before = @heap.blocks()
   if @bad_address(addresses) is some(address) {
-    expect @heap.free_many(addresses) fails heapshift.NotLive { address }
+    if @allocations.any(each => each.address == address) {
+      expect @heap.free_many(addresses) fails heapshift.ListedTwice { address }
+    } else {
+      expect @heap.free_many(addresses) fails heapshift.NotLive { address }
+    }
+
     expect @heap.blocks() == before
     return
   }
