@@ -50,6 +50,13 @@ fn main() {
 | `target`, `frontier`, `is_converting()`, `unconverted_bytes()`, `free_bytes(layout)` | Say how far it has got. |
 | `blocks()`, `free_blocks(layout)` | List the blocks, for diagnosis. These aren't budgeted. |
 
+Only a native build is promised the full 2 GiB. As JavaScript or Wasm, making such a heap runs out
+of memory.
+
+For a length of up to 65,536 bytes, the bins promise two things. If they have room, an allocation's
+work has a fixed limit. If one of their free blocks has exactly the size that's needed, it takes
+such a block. Longer blocks share bins with others of nearly their size, and get neither promise.
+
 A binned header can't describe a live block of 512 MiB or more. The chain can describe any block, so
 going back to it is never refused. If a block of 512 MiB or more finds no room on the way back to
 the chain, it's worth asking for again after more steps, since only the chain's side can hold it.
@@ -69,16 +76,22 @@ proofs/owner.stet has the ones that were tried.
 
 ## Speed
 A block costs a header of 4 bytes, and is rounded up to 16. An index of live blocks adds 0.8% to the
-heap. These times are from bench/main.stet (`stet build bench/main.stet -o tmp/bench`, and then
-`tmp/bench 2048`), in a half-free heap of small blocks. Larger heaps miss the cache more.
+heap, and the table of bins adds 18 KB, in either layout. These times are from bench/main.stet
+(`stet build bench/main.stet -o tmp/bench`, and then `tmp/bench 2048`), in a half-free heap of small
+blocks. Larger heaps miss the cache more.
 
 | Heap | Free and allocate, chain | Free and allocate, binned | Median step of 256, to binned | To chain |
 |-|-|-|-|-|
 | 1 MiB | 160 ns | 85 ns | 6 µs | 8 µs |
 | 2 GiB, 11 million blocks | 890 ns | 620 ns | 14 µs | 26 µs |
 
-A call in the chain may pass every free block. In the bins, only an allocation that finds no larger
-bin to take from searches a list, and it stops as soon as the chain turns out to have room.
+In the bins, refilling 258,111 holes of 520 bytes takes about 10 ms (test/refill.stet). Only an
+allocation of more than 65,536 bytes that finds no larger bin to take from searches a list, and it
+stops as soon as the chain turns out to have room.
+
+**A call in the chain may pass every free block.** So may each address in a list, and each resize
+that changes a block's size. With 100,000 holes lower in the heap, freeing a list of 100,000 took
+40 s, and 100,000 resizes took 78 s.
 
 A resize's time doesn't depend on either length. It's constant in the bins, and in the chain it may
 search as a free does. Growing a block of 300 MiB by a byte takes about 8 ns in either layout, in an
@@ -111,7 +124,8 @@ write in their blocks. They're proved of the real bytes, links and bitmaps.
   that could describe it. A refusal changes nothing. A new block has the length that was asked for,
   and overlaps no other.
 - **A bad address is refused.** `free`, `bytes`, `resize`, `longest_length` and `reallocate` fail
-  with `NotLive` exactly when no live block has the address, and then change nothing.
+  with `NotLive` exactly when no live block has the address, and then change nothing. No call's
+  `NotLive` ever names a live block.
 - **`free_many` frees every listed block, or changes nothing,** not even the frontier. It fails with
   `NotLive` exactly when an address isn't live, and names the first. It fails with `ListedTwice`
   exactly when all are live and one repeats, and names the first to come a second time. A success
@@ -129,6 +143,11 @@ write in their blocks. They're proved of the real bytes, links and bitmaps.
 - **Resizing a binned block takes constant work.** A resize that succeeds there reads at most 20 of
   the heap's words, writes at most 16, and searches the index at most once. `longest_length` reads
   at most 2, in either layout.
+- **If the bins have room for an allocation of up to 65,536 bytes, its work has a fixed limit.** It
+  succeeds, reads at most 5 of the heap's words, writes at most 9, and goes round its loops at most 7
+  times in all, however many holes either layout has.
+- **If a binned free block has exactly the size for up to 65,536 bytes, an allocation takes such a
+  block.** So does a reallocation that moves.
 - **While the chain has room for an allocation, holes in the bins can't stall it.** It reads at most
   18 of the heap's words, and 6 more for each of the chain's free blocks that's too small.
 - **A refused conversion names the right block.** `misfits` lists exactly the live blocks that are
@@ -145,12 +164,12 @@ are in proved.stet. They rest on a model of the memory (proofs/model.stet), whic
 run time. `stet doc FILE --code` prints a file without its proofs.
 
 ### Where the proofs stop
-- No claim limits the work of an allocation that the chain has no room for. That's every allocation
-  in a heap that's all binned. Even one that succeeds there may pass every hole of about its size.
+- No claim limits the work of an allocation that's refused, or of one of more than 65,536 bytes that
+  only the bins have room for. Such a long one may pass every hole of about its size.
 - Nor does a claim limit the work of `free`, `free_many`, `reallocate` or `convert_to` in either
   layout, or of `resize` in the chain. So it isn't proved that the bins merge in constant time.
-- Work is counted in reads, writes and searches, and times are only measured. A search of the index
-  goes up and down at most five levels, but no claim counts those.
+- Work is counted in reads, writes, searches and passes of loops, and times are only measured. A
+  search of the index goes up and down at most five levels, but no claim counts those.
 - Reads and writes are counted at `load` and `store` in arena.stet. Nothing stops new code in that
   file from going around them, as the copy in `reallocate` does.
 - That a write spares other blocks is proved of `copy_from` on a whole block. Other writes rest on
@@ -167,15 +186,16 @@ run time. `stet doc FILE --code` prints a file without its proofs.
 - That `unconverted_bytes` is the total size of the blocks that are left to convert.
 - That a free only converts blocks that it merges across the frontier.
 - That a resize's time in the chain doesn't depend on either length.
-- That a reallocation which moves a block takes the gap that an allocation would, and converts the
-  blocks that a free would.
-- That holes in the chain don't slow an allocation that the bins can serve.
-- Which of several large enough gaps an allocation takes, and the failures' messages.
+- That a reallocation which moves a block takes the very gap that an allocation would, and converts
+  the blocks that a free would.
+- That holes in the chain don't slow an allocation of over 65,536 bytes that the bins can serve.
+- Which gap an allocation takes where no exact fit is promised, and the failures' messages.
 
 tests/model.tests checks the heap against a plain list after every call: for generated calls, for
 every merge, each kind of resize and every list of up to three addresses in a heap of five blocks,
-and for free lists of up to 300 blocks. test/largest_heap.stet converts a full heap of 2 GiB back
-and forth, and test/largest_resize.stet grows and moves the largest blocks.
+for blocks of nearly one size, and for free lists of up to 300 blocks. test/largest_heap.stet
+converts a full heap of 2 GiB back and forth, test/largest_resize.stet grows and moves the largest
+blocks, and test/refill.stet times the refilling of an upgraded heap's holes.
 
 The gate doesn't run the scripts in slow/. slow/largest_list.stet frees 134 million blocks in one
 call (`stet build slow/largest_list.stet -o tmp/list`, and then `tmp/list`). slow/importer.sh proves
