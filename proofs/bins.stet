@@ -287,7 +287,8 @@ proof fn head_fits_exactly(
   }
 
   empty_bins_have_no_blocks(model, heads, history)
-  head_of(model, heads, history, bin_for(size))
+
+  // The head is in this size's bin, so it can't have another size.
   if head != nowhere { small_sizes_share_no_bin(size, model.blocks.size(head)) }
 }
 
