@@ -144,8 +144,8 @@ write in their blocks. They're proved of the real bytes, links and bitmaps.
   the heap's words, writes at most 16, and searches the index at most once. `longest_length` reads
   at most 2, in either layout.
 - **If the bins have room for an allocation of up to 65,536 bytes, its work has a fixed limit.** It
-  succeeds, reads at most 5 of the heap's words, writes at most 9, and goes round its loops at most 7
-  times in all, however many holes either layout has.
+  succeeds, reads at most 5 of the heap's words and writes at most 9, however many holes either
+  layout has.
 - **If a binned free block has exactly the size for up to 65,536 bytes, an allocation takes such a
   block.** So does a reallocation that moves.
 - **While the chain has room for an allocation, holes in the bins can't stall it.** It reads at most
@@ -168,8 +168,9 @@ run time. `stet doc FILE --code` prints a file without its proofs.
   only the bins have room for. Such a long one may pass every hole of about its size.
 - Nor does a claim limit the work of `free`, `free_many`, `reallocate` or `convert_to` in either
   layout, or of `resize` in the chain. So it isn't proved that the bins merge in constant time.
-- Work is counted in reads, writes, searches and passes of loops, and times are only measured. A
-  search of the index goes up and down at most five levels, but no claim counts those.
+- Work is counted in reads, writes and searches, and times are only measured. The index has five
+  levels, and finding the next bin with a block reads at most four words of a bitmap, but no claim
+  counts those.
 - Reads and writes are counted at `load` and `store` in arena.stet. Nothing stops new code in that
   file from going around them, as the copy in `reallocate` does.
 - That a write spares other blocks is proved of `copy_from` on a whole block. Other writes rest on

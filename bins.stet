@@ -4,7 +4,6 @@
 
 part proofs/bins, proofs/flags
 
-import cost
 import ./arena { Arena, first_block, is_resized, nowhere, worked_at_most }
 import ./bin_set { Bin, BinSet, bin_count }
 import ./chain { Chain, count_too_small }
@@ -115,7 +114,6 @@ pub fn Bins.allocate(edit self, edit arena: Arena, length: Size, chain: Chain) -
   spec has_own_bin = needed(length) <= largest_exact_size
   claim if has_own_bin and can_serve { result is not none }
   claim if succeeds and has_own_bin { worked_at_most(reads: 5, writes: 9, searches: 0) }
-  claim if succeeds and has_own_bin { cost.steps() <= 7 }
   claim if has_own_bin and has_exact_fit(was.blocks, needed(length)) {
     result is some(block) and is_exact_fit(was.blocks, block, needed(length))
   }

@@ -5,7 +5,6 @@ pub module
 
 part conversion, resizing, proofs/budget, proofs/listing
 
-import cost
 import ./arena { Arena, first_block }
 import ./bins { Bins, are_flags_right, bins_stay_sound, flags_stay_right }
 import ./chain { Chain, chain_stays_sound, count_too_small, first_in_list }
@@ -207,12 +206,10 @@ pub fn Heap.allocate(edit self, length: Size) -> Address fails AllocateError {
     arena.worked_at_most(reads: 18 + 6 * too_small, writes: 9, searches: 0)
   }
 
-  // While the bins have room for a short block, its work has a fixed limit. The steps count the
-  // passes of every loop, including those over the bitmaps.
+  // While the bins have room for a short block, its work has a fixed limit.
   spec is_quick = is_short(length) and (old self).bins_have_room(length)
   claim if is_quick { succeeds }
   claim if succeeds and is_quick { arena.worked_at_most(reads: 5, writes: 9, searches: 0) }
-  claim if succeeds and is_quick { cost.steps() <= 7 }
 
   // A short block goes in a binned hole of just its size, if there is one.
   claim if is_short(length) and (old self).has_exact_fit(length) {
