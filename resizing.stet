@@ -166,6 +166,9 @@ fn Heap.resize_in_place(edit self, address: Size, length: Size) {
   // In either direction, this leaves the block and the free one after it in the same layout.
   if @frontier_splits_resize(address) { @convert_block() }
 
+  // Nothing after this moves the frontier.
+  prove @frontier == (old self).frontier_after_resize(address, length)
+
   spec was = @arena.model
   prove changes.can_resize_in(was.blocks, was.blocks.shape(address).layout, address, length)
   match @arena.header(address).layout() {
