@@ -159,8 +159,8 @@ write in their blocks. They're proved of the real bytes, links and bitmaps.
 
 The compiler also checks that those seven calls never call the system's allocator.
 
-The claims are in heapshift.stet, conversion.stet and resizing.stet, and those about several calls
-are in proved.stet. They rest on a model of the memory (proofs/model.stet), which costs nothing at
+The claims are in heapshift.stet and its parts, and those about several calls are in
+proved.stet. They rest on a model of the memory (proofs/model.stet), which costs nothing at
 run time. `stet doc FILE --code` prints a file without its proofs.
 
 ### Where the proofs stop

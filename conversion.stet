@@ -5,24 +5,6 @@
 
 part of heapshift
 
-// Starts a conversion, or reverses one that's under way. This only sets the direction, so it takes
-// constant time, and `step` does the work. It fails with the first of `misfits`, if there are any.
-pub fn Heap.convert_to(edit self, layout: Layout) fails Misfit {
-  claim fails == not (old self).misfits(layout).is_empty()
-  claim fails == any address: Address { (old self).is_misfit(address, layout) }
-  claim if fails misfit {
-    (old self).has_misfit(misfit, layout)
-      and every address in 0..misfit.address { not (old self).is_misfit(address, layout) }
-  }
-
-  claim identical(self, if fails { old self } else { Heap { ..old self, target: layout } })
-  claim never panics
-
-  if @misfits(layout).first() is some(misfit) { fail misfit }
-  proof all_can_be_described(self, layout)
-  @target = layout
-}
-
 // Converts up to `budget` blocks, and returns how many it converted. Each takes constant time,
 // whatever its size and however large the heap is.
 pub fn Heap.step(edit self, budget: Size) -> ignorable Size {
