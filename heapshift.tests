@@ -617,3 +617,97 @@ test "a million blocks are freed in one call, in a shuffled order" {
   expect heap.free_many(addresses) == 48_000_000
   expect heap.holes(:binned) == [(16, (64 << 20) - 16)]
 }
+
+test "the smallest heap has room for one block of 12 bytes, and converts in one step" {
+  (layout, other) = each((Layout.chain, Layout.binned), (:binned, :chain))
+  var heap = Heap.new(47, layout)
+  expect heap.allocate(13) fails :no_room
+  expect heap.allocate(12) == 16
+  expect heap.allocate(0) fails :no_room
+  heap.convert_to(other)
+  expect heap.step(9) == 1 and not heap.is_converting()
+}
+
+// This test and the next record which gap is taken today. No rule promises either choice.
+test "the chain's search goes on from where the last one ended" {
+  var heap = Heap.new(1024, :chain)
+  for (length, address) in [(12, 16), (12, 32), (100, 48), (12, 160)] {
+    expect heap.allocate(length) == address
+  }
+
+  for address in [16, 48] { heap.free(address) }
+  expect heap.allocate(60) == 48
+  expect heap.allocate(12) == 112 and not heap.is_live(16)
+}
+
+test "the bins give out the newest hole of the smallest size that fits" {
+  var heap = Heap.new(1024, :binned)
+  for (length, address) in [(40, 16), (0, 64), (40, 80), (0, 128), (100, 144), (0, 256)] {
+    expect heap.allocate(length) == address
+  }
+
+  for address in [16, 80, 144] { heap.free(address) }
+  expect (heap.allocate(40), heap.allocate(20), heap.allocate(0)) == (80, 16, 48)
+}
+
+test "a block that's reallocated from the frontier leaves a hole that merges across it" {
+  var heap = Heap.new(1024, :chain)
+  for address in [16, 128, 240] { expect heap.allocate(100) == address }
+  heap.bytes(128).copy_from(counting(100))
+  heap.free(16)
+  heap.convert_to(:binned)
+  heap.step(1)
+  expect heap.frontier == 128
+  expect heap.reallocate(128, 200) == 352 and heap.bytes(352).starts_with(counting(100))
+  expect heap.frontier == 240
+  expect heap.holes(:binned) == [(16, 224)] and heap.holes(:chain) == [(560, 464)]
+}
+
+test "a free can finish a conversion, with no further step" {
+  var heap = Heap.new(1024, :chain)
+  for address in [16, 128] { expect heap.allocate(100) == address }
+  heap.convert_to(:binned)
+  heap.step(1)
+  heap.free(16)
+  expect heap.frontier == 128 and heap.unconverted_bytes() == 896
+  heap.free(128)
+  expect not heap.is_converting() and heap.frontier == 1024
+  expect heap.holes(:binned) == [(16, 1008)]
+}
+
+test "each refusal names the first misfit that's left" {
+  var heap = Heap.new(1 << 31, :chain)
+  (a, b, c) = (heap.allocate(half_gib), heap.allocate(half_gib), heap.allocate(half_gib))
+  expect (a, b, c) == (16, 536_870_944, 1_073_741_872)
+  expect heap.misfits(:binned).map(misfit => misfit.address) == [a, b, c]
+  expect heap.convert_to(:binned) fails Misfit { address: 16, .. }
+  heap.free(a)
+  expect heap.convert_to(:binned) fails Misfit { address: 536_870_944, .. }
+  heap.resize(b, half_gib - 1)
+  expect heap.convert_to(:binned) fails Misfit { address: 1_073_741_872, .. }
+  expect heap.reallocate(c, 0) == c
+  heap.convert_to(:binned)
+  expect heap.is_converting()
+}
+
+test "an address that has been given out again is the new block's, in a list too" {
+  layout = each(Layout.all)
+  var heap = Heap.new(1024, layout)
+  for address in [16, 128] { expect heap.allocate(100) == address }
+  heap.free(128)
+  expect heap.allocate(50) == 128
+  expect heap.free_many([16, 128]) == 176 and heap.free_bytes(layout) == 1008
+}
+
+fn Heap.allocation_refusal(edit self, length: Size) -> Text? {
+  _ = @allocate(length) catch refusal { return "{refusal}" }
+  none
+}
+
+test "a length that's too long is told the target's limit, from the start of a conversion" {
+  var heap = Heap.new(1024, :binned)
+  expect heap.allocation_refusal(2_147_483_648) == "a binned block holds at most 536870911 bytes"
+  heap.convert_to(:chain)
+  expect heap.allocation_refusal(2_147_483_648) == "a chain block holds at most 2147483647 bytes"
+  expect heap.allocate(2_147_483_647) fails :no_room
+}
