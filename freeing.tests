@@ -1,0 +1,167 @@
+// Freeing one block, and then freeing a list.
+
+// Frees the second and the fourth of five blocks, and then the third.
+fn after_merge(binned: Size, target: Layout) -> Text {
+  var heap = heap_midway(5, binned, target)
+  for address in [32, 64, 48] { heap.free(address) }
+  heap.picture()
+}
+
+// Four blocks of 100 bytes, each filled with a byte of its own.
+fn four_blocks(layout: Layout) -> Heap {
+  var heap = Heap.new(1024, layout)
+  for address in [16, 128, 240, 352] {
+    expect heap.allocate(100) == address
+    heap.bytes(address).fill(u8(address / 16))
+  }
+
+  heap
+}
+
+fn Heap.are_still_filled(self, addresses: [Address]) -> Bool {
+  addresses.all(address => @bytes(address) == List.filled(100, u8(address / 16)))
+}
+
+test "a freed block merges with free neighbors on either side" {
+  var heap = full_heap(6, :chain)
+  heap.free(32)
+  heap.free(96)
+  expect heap.picture() == "C1 c1 C1 C1 C1 c1"
+  heap.free(48)
+  heap.free(80)
+  expect heap.picture() == "C1 c2 C1 c2"
+  heap.free(64)
+  expect heap.picture() == "C1 c5"
+  expect heap.free_blocks(:chain).map(block => block.address) == [32]
+    and heap.free_bytes(:chain) == 80
+}
+
+test "a freed binned block finds its neighbors by their tags and headers" {
+  var heap = full_heap(6, :binned)
+  for address in [32, 96, 48, 80] { heap.free(address) }
+  expect heap.picture() == "B1 b2 B1 b2"
+  heap.free(64)
+  expect heap.picture() == "B1 b5" and heap.free_bytes(:binned) == 80
+}
+
+// A block that's merged across the frontier goes to the target's side.
+test after_merge {
+  2, :binned => "B1 b3 C1"
+  3, :binned => "B1 b3 C1"
+  2, :chain  => "B1 c3 C1"
+  3, :chain  => "B1 c3 C1"
+}
+
+test "a free at the frontier leaves it alone if there's nothing to merge" {
+  var heap = heap_midway(4, 2, each(Layout.all))
+  heap.free(each(32, 48))
+  expect heap.frontier == 48
+}
+
+test "a free can finish a conversion, with no further step" {
+  var heap = Heap.new(1024, :chain)
+  for address in [16, 128] { expect heap.allocate(100) == address }
+  heap.convert_to(:binned)
+  heap.step(1)
+  heap.free(16)
+  expect heap.frontier == 128 and heap.unconverted_bytes() == 896
+  heap.free(128)
+  expect not heap.is_converting() and heap.frontier == 1024
+  expect heap.holes(:binned) == [(16, 1008)]
+}
+
+test "freeing a list returns the size of its blocks, and spares the others" {
+  layout = each(Layout.all)
+  var heap = four_blocks(layout)
+  expect heap.free_many([240, 16]) == 224
+  expect heap.holes(layout) == [(16, 112), (240, 112), (464, 560)]
+  expect heap.are_still_filled([128, 352])
+  expect heap.free_many([352, 128]) == 224
+  expect heap.holes(layout) == [(16, 1008)]
+}
+
+test "an empty list frees nothing, and small blocks count their headers and padding" {
+  layout = each(Layout.all)
+  var heap = Heap.new(1024, layout)
+  expect (heap.allocate(0), heap.allocate(12), heap.allocate(13)) == (16, 32, 48)
+  expect heap.free_many([]) == 0 and heap.free_bytes(layout) == 944
+  expect heap.free_many([48, 16, 32]) == 64
+}
+
+test "an address that has been given out again is the new block's, in a list too" {
+  layout = each(Layout.all)
+  var heap = Heap.new(1024, layout)
+  for address in [16, 128] { expect heap.allocate(100) == address }
+  heap.free(128)
+  expect heap.allocate(50) == 128
+  expect heap.free_many([16, 128]) == 176 and heap.free_bytes(layout) == 1008
+}
+
+test "a list is refused by its first address that isn't live, and nothing is freed" {
+  layout = each(Layout.all)
+  var heap = four_blocks(layout)
+  heap.free(128)
+  for (addresses, address) in [([16, 128, 7, 240], 128), ([16, 240, 7, 128], 7)] {
+    expect heap.free_many(addresses) fails NotLive { address }
+    expect heap.are_still_filled([16, 240, 352]) and heap.free_bytes(layout) == 672
+  }
+}
+
+test "a list that has a block twice is refused, and nothing is freed" {
+  var heap = four_blocks(each(Layout.all))
+  before = heap.blocks()
+  expect heap.free_many([16, 16]) fails ListedTwice { address: 16 }
+  expect heap.free_many([16, 240, 128, 240, 16]) fails ListedTwice { address: 240 }
+  expect heap.free_many([16, 16, 7]) fails NotLive { address: 7 }
+  expect heap.blocks() == before and heap.are_still_filled([16, 128, 240, 352])
+  expect heap.free_many([16, 240, 128]) == 336
+}
+
+test "a list is only told of a repeat if all of its addresses are live" {
+  layout = each(Layout.all)
+  var heap = Heap.new(1024, layout)
+  expect (heap.allocate(100), heap.allocate(100)) == (16, 128)
+  for address in [16, 128] { heap.bytes(address).fill(u8(address / 16)) }
+  repeats: List<(List<Address>, Address)> = [([16, 128, 16], 16), ([16, 128, 128, 16], 128)]
+  for (addresses, address) in repeats {
+    expect heap.free_many(addresses) fails ListedTwice { address }
+    expect heap.are_still_filled([16, 128]) and heap.free_bytes(layout) == 784
+  }
+
+  expect heap.free_many([16, 16, 7]) fails NotLive { address: 7 }
+  expect heap.are_still_filled([16, 128]) and heap.free_bytes(layout) == 784
+  heap.free(128)
+  expect heap.free_many([128, 128]) fails NotLive { address: 128 }
+}
+
+test "a refusal for a repeat doesn't say that a live block isn't live" {
+  var heap = four_blocks(each(Layout.all))
+  heap.free_many([16, 128, 16]) catch refusal {
+    expect heap.is_live(16) and "{refusal}" == "the address 16 is listed twice"
+    return
+  }
+
+  panic("a repeat has to be refused")
+}
+
+test "a list merges across the frontier, which only moves if the list is accepted" {
+  var heap = four_blocks(:chain)
+  heap.convert_to(:binned)
+  heap.step(2)
+  expect heap.frontier == 240
+  expect heap.free_many([128, 240, 1000]) fails NotLive { address: 1000 }
+  expect heap.frontier == 240
+  expect heap.free_many([128, 240, 128]) fails ListedTwice { address: 128 }
+  expect heap.frontier == 240
+  expect heap.free_many([128, 240]) == 224 and heap.frontier == 352
+  expect heap.holes(:binned) == [(128, 224)] and heap.holes(:chain) == [(464, 560)]
+}
+
+test "on the way back, a list merges across the frontier into the chain" {
+  var heap = four_blocks(:binned)
+  heap.convert_to(:chain)
+  heap.step(3)
+  expect heap.frontier == 240
+  expect heap.free_many([128, 240]) == 224 and heap.frontier == 128
+  expect heap.holes(:chain) == [(128, 224), (464, 560)] and heap.holes(:binned) == []
+}
