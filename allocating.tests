@@ -1,12 +1,7 @@
 // Which allocations are refused, and which gap the others take.
 
 fn six_blocks(layout: Layout) -> Heap {
-  var heap = Heap.new(1 << 20, layout)
-  for (length, address) in [(500, 16), (0, 528), (520, 544), (0, 1072), (10, 1088), (0, 1104)] {
-    expect heap.allocate(length) == address
-  }
-
-  heap
+  heap_with(1 << 20, layout, [(500, 16), (0, 528), (520, 544), (0, 1072), (10, 1088), (0, 1104)])
 }
 
 test "one block can fill the heap, whose size is rounded down" {
@@ -30,7 +25,8 @@ test "the smallest heap has room for one block of 12 bytes, and converts in one 
 }
 
 test "both sides give out blocks midway" {
-  var heap = heap_midway(4, 2, each(Layout.all))
+  var heap = full_heap(4, :chain)
+  convert_partway(edit heap, blocks: 2, target: each(Layout.all))
   heap.free(16)
   heap.free(64)
   expect heap.allocate(1) == 16 and heap.allocate(1) == 64
@@ -63,11 +59,8 @@ test "two holes of nearly the same size each go to a block of just that size" {
 }
 
 test "a block of 65,536 bytes still gets a hole of just its size" {
-  var heap = Heap.new(1 << 20, :binned)
-  for (length, address) in [(65_532, 16), (0, 65_552), (65_536, 65_568), (0, 131_120)] {
-    expect heap.allocate(length) == address
-  }
-
+  blocks = [(65_532, 16), (0, 65_552), (65_536, 65_568), (0, 131_120)]
+  var heap = heap_with(1 << 20, :binned, blocks)
   for address in [65_568, 16] { heap.free(address) }
   expect heap.allocate(65_536) == 65_568
 }
@@ -93,10 +86,8 @@ test "a slightly smaller hole doesn't hide the many that fit exactly" {
 
 test "midway, a binned hole of just the size is taken before the chain's room" {
   var heap = six_blocks(:chain)
-  heap.convert_to(:binned)
-  heap.step(4)
+  convert_partway(edit heap, blocks: 4, target: each(Layout.all))
   expect heap.frontier == 1088
-  heap.convert_to(each(Layout.all))
   for address in [544, 16] { heap.free(address) }
   expect heap.allocate(520) == 544 and heap.frontier == 1088
 }
@@ -110,22 +101,14 @@ test "a reallocation moves to a binned hole of just its size" {
 
 // This test and the next record which gap is taken today. No rule promises either choice.
 test "the chain's search goes on from where the last one ended" {
-  var heap = Heap.new(1024, :chain)
-  for (length, address) in [(12, 16), (12, 32), (100, 48), (12, 160)] {
-    expect heap.allocate(length) == address
-  }
-
+  var heap = heap_with(1024, :chain, [(12, 16), (12, 32), (100, 48), (12, 160)])
   for address in [16, 48] { heap.free(address) }
   expect heap.allocate(60) == 48
   expect heap.allocate(12) == 112 and not heap.is_live(16)
 }
 
 test "the bins give out the newest hole of the smallest size that fits" {
-  var heap = Heap.new(1024, :binned)
-  for (length, address) in [(40, 16), (0, 64), (40, 80), (0, 128), (100, 144), (0, 256)] {
-    expect heap.allocate(length) == address
-  }
-
+  var heap = heap_with(1024, :binned, [(40, 16), (0, 64), (40, 80), (0, 128), (100, 144), (0, 256)])
   for address in [16, 80, 144] { heap.free(address) }
   expect (heap.allocate(40), heap.allocate(20), heap.allocate(0)) == (80, 16, 48)
 }

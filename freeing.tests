@@ -2,7 +2,8 @@
 
 // Frees the second and the fourth of five blocks, and then the third.
 fn after_merge(binned: Size, target: Layout) -> Text {
-  var heap = heap_midway(5, binned, target)
+  var heap = full_heap(5, :chain)
+  convert_partway(edit heap, blocks: binned, target)
   for address in [32, 64, 48] { heap.free(address) }
   heap.picture()
 }
@@ -53,16 +54,15 @@ test after_merge {
 }
 
 test "a free at the frontier leaves it alone if there's nothing to merge" {
-  var heap = heap_midway(4, 2, each(Layout.all))
+  var heap = full_heap(4, :chain)
+  convert_partway(edit heap, blocks: 2, target: each(Layout.all))
   heap.free(each(32, 48))
   expect heap.frontier == 48
 }
 
 test "a free can finish a conversion, with no further step" {
-  var heap = Heap.new(1024, :chain)
-  for address in [16, 128] { expect heap.allocate(100) == address }
-  heap.convert_to(:binned)
-  heap.step(1)
+  var heap = heap_with(1024, :chain, [(100, 16), (100, 128)])
+  convert_partway(edit heap, blocks: 1, target: :binned)
   heap.free(16)
   expect heap.frontier == 128 and heap.unconverted_bytes() == 896
   heap.free(128)
@@ -82,16 +82,14 @@ test "freeing a list returns the size of its blocks, and spares the others" {
 
 test "an empty list frees nothing, and small blocks count their headers and padding" {
   layout = each(Layout.all)
-  var heap = Heap.new(1024, layout)
-  expect (heap.allocate(0), heap.allocate(12), heap.allocate(13)) == (16, 32, 48)
+  var heap = heap_with(1024, layout, [(0, 16), (12, 32), (13, 48)])
   expect heap.free_many([]) == 0 and heap.free_bytes(layout) == 944
   expect heap.free_many([48, 16, 32]) == 64
 }
 
 test "an address that has been given out again is the new block's, in a list too" {
   layout = each(Layout.all)
-  var heap = Heap.new(1024, layout)
-  for address in [16, 128] { expect heap.allocate(100) == address }
+  var heap = heap_with(1024, layout, [(100, 16), (100, 128)])
   heap.free(128)
   expect heap.allocate(50) == 128
   expect heap.free_many([16, 128]) == 176 and heap.free_bytes(layout) == 1008
@@ -146,8 +144,7 @@ test "a refusal for a repeat doesn't say that a live block isn't live" {
 
 test "a list merges across the frontier, which only moves if the list is accepted" {
   var heap = four_blocks(:chain)
-  heap.convert_to(:binned)
-  heap.step(2)
+  convert_partway(edit heap, blocks: 2, target: :binned)
   expect heap.frontier == 240
   expect heap.free_many([128, 240, 1000]) fails NotLive { address: 1000 }
   expect heap.frontier == 240
@@ -159,8 +156,7 @@ test "a list merges across the frontier, which only moves if the list is accepte
 
 test "on the way back, a list merges across the frontier into the chain" {
   var heap = four_blocks(:binned)
-  heap.convert_to(:chain)
-  heap.step(3)
+  convert_partway(edit heap, blocks: 3, target: :chain)
   expect heap.frontier == 240
   expect heap.free_many([128, 240]) == 224 and heap.frontier == 128
   expect heap.holes(:chain) == [(128, 224), (464, 560)] and heap.holes(:binned) == []

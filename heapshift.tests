@@ -1,8 +1,14 @@
 // The helpers that several parts' tests share, and the tests of the heap as a whole. Each part has
-// its own tests beside it. Timed ones are in tests/speed.tests, and the slow model is in tests/
-// too.
+// its own tests beside it. The timed tests and the slow model are in tests/.
 
 const half_gib = 1 << 29
+
+// A new heap, in which a block of each of these lengths has been given the address beside it.
+fn heap_with(size: HeapSize, layout: Layout, blocks: [(Int, Address)]) -> Heap {
+  var heap = Heap.new(size, layout)
+  for (length, address) in blocks { expect heap.allocate(length) == address }
+  heap
+}
 
 // A heap with no room left, whose blocks have 16 bytes each and are at 16, 32 and so on.
 fn full_heap(count: Size, layout: Layout) -> Heap {
@@ -11,22 +17,15 @@ fn full_heap(count: Size, layout: Layout) -> Heap {
   heap
 }
 
-// A heap of `count` live blocks, of which the first `binned` are below the frontier.
-fn heap_midway(count: Size, binned: Size, target: Layout) -> Heap {
-  var heap = full_heap(count, :chain)
-  heap.convert_to(:binned)
-  heap.step(binned)
-  heap.convert_to(target)
-  heap
-}
+// A heap of 1 GiB, which is all free but for a block of 100 bytes at 16.
+fn roomy_heap(layout: Layout) -> Heap { heap_with(1 << 30, layout, [(100, 16)]) }
 
-// A block of 100 bytes at 16, in a binned heap of 1 GiB that has gone some way back to the chain.
-fn heap_going_back(budget: Size) -> Heap {
-  var heap = Heap.new(1 << 30, :binned)
-  _ = heap.allocate(100)
-  heap.convert_to(:chain)
-  heap.step(budget)
-  heap
+// Starts a conversion to the other layout, converts this many blocks, and then heads for `target`.
+// So if that's the layout that the heap began in, the conversion is reversed.
+pub fn convert_partway(edit heap: Heap, blocks: Size, target: Layout) fails Misfit {
+  heap.convert_to(if heap.target == :chain { :binned } else { :chain })
+  heap.step(blocks)
+  heap.convert_to(target)
 }
 
 // Draws each block as its layout's initial and its size in units of 16 bytes, with a capital letter

@@ -1,13 +1,10 @@
 // A block's longest length, then resizing, and then reallocating.
 
-// The longest length of a small block at the start of a heap of 1 GiB, which is otherwise free.
+// The longest length of a roomy chain's one block, once this many blocks are binned.
 fn longest_midway(binned: Size, target: Layout) -> Size {
-  var heap = Heap.new(1 << 30, :chain)
-  block = heap.allocate(100)
-  heap.convert_to(:binned)
-  heap.step(binned)
-  heap.convert_to(target)
-  heap.longest_length(block)
+  var heap = roomy_heap(:chain)
+  convert_partway(edit heap, blocks: binned, target)
+  heap.longest_length(16)
 }
 
 // No two of the first 256 bytes are the same, so a copy that's out of place would show.
@@ -47,8 +44,7 @@ test "a block grows until it fills the heap, and shrinks to nothing" {
 test "a resize at the frontier converts the free block after it, but only if its size changes" {
   var heap = Heap.new(1024, :chain)
   block = heap.allocate(100)
-  heap.convert_to(:binned)
-  heap.step(1)
+  convert_partway(edit heap, blocks: 1, target: :binned)
   expect heap.frontier == 128
   heap.resize(block, 101)
   expect heap.frontier == 128
@@ -64,8 +60,7 @@ test "on the way back, a resize at the frontier converts the block itself" {
   var heap = Heap.new(1024, :binned)
   a = heap.allocate(100)
   b = heap.allocate(100)
-  heap.convert_to(:chain)
-  heap.step(1)
+  convert_partway(edit heap, blocks: 1, target: :chain)
   expect heap.frontier == 240
   heap.resize(a, 10)
   expect heap.holes(:binned) == [(32, 96)] and heap.frontier == 240
@@ -75,11 +70,13 @@ test "on the way back, a resize at the frontier converts the block itself" {
 }
 
 test "on the way back, a block can't outgrow a binned header until it's converted" {
-  var heap = heap_going_back(1)
+  var heap = roomy_heap(:binned)
+  convert_partway(edit heap, blocks: 1, target: :chain)
   expect heap.frontier == 128 and heap.longest_length(16) == 536_870_911
   expect heap.resize(16, 600 << 20) fails :cant_grow
 
-  heap = heap_going_back(2)
+  heap = roomy_heap(:binned)
+  convert_partway(edit heap, blocks: 2, target: :chain)
   expect heap.longest_length(16) == 1_073_741_804
   heap.resize(16, 600 << 20)
   expect heap.misfits(:binned) == [Misfit { address: 16, length: 600 << 20, layout: :binned }]
@@ -109,12 +106,10 @@ test "a block that can't grow is reallocated elsewhere, if there's room while it
 }
 
 test "a block that's reallocated from the frontier leaves a hole that merges across it" {
-  var heap = Heap.new(1024, :chain)
-  for address in [16, 128, 240] { expect heap.allocate(100) == address }
+  var heap = heap_with(1024, :chain, [(100, 16), (100, 128), (100, 240)])
   heap.bytes(128).copy_from(counting(100))
   heap.free(16)
-  heap.convert_to(:binned)
-  heap.step(1)
+  convert_partway(edit heap, blocks: 1, target: :binned)
   expect heap.frontier == 128
   expect heap.reallocate(128, 200) == 352 and heap.bytes(352).starts_with(counting(100))
   expect heap.frontier == 240
@@ -122,7 +117,8 @@ test "a block that's reallocated from the frontier leaves a hole that merges acr
 }
 
 test "on the way back, a block that outgrows a binned header is reallocated in the chain" {
-  var heap = heap_going_back(1)
+  var heap = roomy_heap(:binned)
+  convert_partway(edit heap, blocks: 1, target: :chain)
   heap.bytes(16).copy_from(counting(100))
   expect heap.reallocate(16, 600 << 20) == 128
   expect heap.bytes(128).starts_with(counting(100))
@@ -131,7 +127,8 @@ test "on the way back, a block that outgrows a binned header is reallocated in t
 }
 
 test "a reallocation that finds no room on the way back succeeds after more steps" {
-  var heap = heap_going_back(0)
+  var heap = roomy_heap(:binned)
+  heap.convert_to(:chain)
   expect heap.reallocate(16, 600 << 20) fails :no_room
   heap.step(2)
   expect heap.reallocate(16, 600 << 20) == 16

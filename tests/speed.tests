@@ -1,6 +1,6 @@
 // These tests make so many calls that they'd fail by their time limit if the calls were slow.
 
-import heapshift { Address, Heap, Layout }
+import heapshift { Address, Heap, Layout, convert_partway }
 import random
 
 // These holes are just too small for the blocks that are wanted, and the longer ones share a bin
@@ -15,8 +15,7 @@ test "allocations midway aren't slowed by holes in the bins, while the chain has
   }
 
   for hole in holes { heap.free(hole) }
-  heap.convert_to(to)
-  heap.step(budget)
+  convert_partway(edit heap, blocks: budget, target: to)
   for _ in 0..count { expect heap.allocate(length) >= heap.frontier }
 }
 
@@ -31,8 +30,7 @@ test "allocations midway aren't slowed by holes in the chain, while the bins hav
   }
 
   for hole in holes { heap.free(hole) }
-  heap.convert_to(:binned)
-  heap.step(2 * (count + 1))
+  convert_partway(edit heap, blocks: 2 * (count + 1), target: :binned)
   for _ in 0..count { expect heap.allocate(wanted) < heap.frontier }
 }
 
