@@ -33,6 +33,13 @@ test "both sides give out blocks midway" {
   expect heap.picture() == "B1 B1 C1 C1"
 }
 
+test "on the way back, a binned gap is no room for a block that only the chain can describe" {
+  var heap = Heap.new(1 << 30, :binned)
+  heap.convert_to(:chain)
+  expect heap.free_blocks(:binned)[0].size > half_gib
+  expect heap.allocate(half_gib) fails :no_room
+}
+
 // Only the longer of these lengths shares a bin with the one that's 16 bytes shorter.
 test "a block that fits is found behind one that's just too small" {
   length = each(524, 65_580)
@@ -58,14 +65,14 @@ test "two holes of nearly the same size each go to a block of just that size" {
   expect heap.allocate(520) == 544 and heap.allocate(500) == 16
 }
 
-test "a block of 65,536 bytes still gets a hole of just its size" {
+test "the bins' exact fit holds for a length of up to 65,536 bytes" {
   blocks = [(65_532, 16), (0, 65_552), (65_536, 65_568), (0, 131_120)]
   var heap = heap_with(1 << 20, :binned, blocks)
   for address in [65_568, 16] { heap.free(address) }
   expect heap.allocate(65_536) == 65_568
 }
 
-test "a slightly smaller hole doesn't hide the many that fit exactly" {
+test "every hole that fits exactly is refilled, even beside a slightly smaller one" {
   var heap = Heap.new(64 << 20, :binned), records = List<Address>(), holes = Set<Address>()
   smaller = heap.allocate(500)
   _ = heap.allocate(0)

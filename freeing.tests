@@ -95,51 +95,43 @@ test "an address that has been given out again is the new block's, in a list too
   expect heap.free_many([16, 128]) == 176 and heap.free_bytes(layout) == 1008
 }
 
-test "a list is refused by its first address that isn't live, and nothing is freed" {
+test "a list is refused by its first address that isn't live, even if it has a repeat" {
   layout = each(Layout.all)
   var heap = four_blocks(layout)
   heap.free(128)
-  for (addresses, address) in [([16, 128, 7, 240], 128), ([16, 240, 7, 128], 7)] {
-    expect heap.free_many(addresses) fails NotLive { address }
-    expect heap.are_still_filled([16, 240, 352]) and heap.free_bytes(layout) == 672
-  }
-}
-
-test "a list that has a block twice is refused, and nothing is freed" {
-  var heap = four_blocks(each(Layout.all))
+  refusals: List<(List<Address>, Address)> = [
+    ([16, 128, 7, 240], 128),
+    ([16, 240, 7, 128], 7),
+    ([16, 16, 7], 7),
+    ([128, 128], 128),
+  ]
   before = heap.blocks()
-  expect heap.free_many([16, 16]) fails ListedTwice { address: 16 }
-  expect heap.free_many([16, 240, 128, 240, 16]) fails ListedTwice { address: 240 }
-  expect heap.free_many([16, 16, 7]) fails NotLive { address: 7 }
-  expect heap.blocks() == before and heap.are_still_filled([16, 128, 240, 352])
-  expect heap.free_many([16, 240, 128]) == 336
+  for (addresses, address) in refusals {
+    expect heap.free_many(addresses) fails NotLive { address }
+    expect heap.blocks() == before and heap.free_bytes(layout) == 672
+    expect heap.are_still_filled([16, 240, 352])
+  }
+
+  expect heap.free_many([16, 240, 352]) == 336
 }
 
-test "a list is only told of a repeat if all of its addresses are live" {
+test "a list of live blocks is refused by the first to come a second time, and all stay live" {
   layout = each(Layout.all)
-  var heap = Heap.new(1024, layout)
-  expect (heap.allocate(100), heap.allocate(100)) == (16, 128)
-  for address in [16, 128] { heap.bytes(address).fill(u8(address / 16)) }
-  repeats: List<(List<Address>, Address)> = [([16, 128, 16], 16), ([16, 128, 128, 16], 128)]
-  for (addresses, address) in repeats {
+  var heap = four_blocks(layout)
+  refusals: List<(List<Address>, Address)> = [
+    ([16, 16], 16),
+    ([16, 128, 16], 16),
+    ([16, 128, 128, 16], 128),
+    ([16, 240, 128, 240, 16], 240),
+  ]
+  before = heap.blocks()
+  for (addresses, address) in refusals {
     expect heap.free_many(addresses) fails ListedTwice { address }
-    expect heap.are_still_filled([16, 128]) and heap.free_bytes(layout) == 784
+    expect heap.blocks() == before and heap.free_bytes(layout) == 560
+    expect heap.is_live(address) and heap.are_still_filled([16, 128, 240, 352])
   }
 
-  expect heap.free_many([16, 16, 7]) fails NotLive { address: 7 }
-  expect heap.are_still_filled([16, 128]) and heap.free_bytes(layout) == 784
-  heap.free(128)
-  expect heap.free_many([128, 128]) fails NotLive { address: 128 }
-}
-
-test "a refusal for a repeat doesn't say that a live block isn't live" {
-  var heap = four_blocks(each(Layout.all))
-  heap.free_many([16, 128, 16]) catch refusal {
-    expect heap.is_live(16) and "{refusal}" == "the address 16 is listed twice"
-    return
-  }
-
-  panic("a repeat has to be refused")
+  expect heap.free_many([16, 240, 128]) == 336
 }
 
 test "a list merges across the frontier, which only moves if the list is accepted" {
