@@ -49,12 +49,12 @@ fn class_of(size: BlockSize) -> Int {
   shift * bins_per_doubling + Int(granules >> shift)
 }
 
-// This is why `find_fit` can take a block from a later bin without looking at its size.
+// This is why `quick_fit` can take a block from a later bin without looking at its size.
 pub proof fn later_bins_have_larger_blocks(a: BlockSize, b: BlockSize) {
   claim if bin_of(a) < bin_of(b) { a < b } by bits
 }
 
-// And why it never has to search for a size that has a bin to itself.
+// And why a size that has a bin to itself never needs a search.
 pub proof fn small_sizes_share_no_bin(a: BlockSize, b: BlockSize) {
   claim if a <= largest_exact_size and bin_of(a) == bin_of(b) { a == b } by bits
 }
@@ -80,8 +80,8 @@ pub fn Bins.free_blocks(self, arena: Arena) -> List<Int> {
   }
 }
 
-// Takes a free block that's large enough, and puts what isn't needed back in a bin. It may leave
-// the job to the chain, if that has room too.
+// Takes a free block that's large enough, and puts what isn't needed back in a bin. It returns none
+// to leave the job to the chain, which it only does if the bins can't serve it or the chain can.
 pub fn Bins.allocate(edit self, edit arena: Arena, length: Size, chain: Chain) -> Size? {
   spec was = old arena.model
   proved require @is_sound(was) and are_flags_right(was) and was.blocks.is_settled()
@@ -123,7 +123,7 @@ pub fn Bins.allocate(edit self, edit arena: Arena, length: Size, chain: Chain) -
   if length > Layout.binned.max_length { return none }
   size = size_for(length)
   prove size == needed(length)
-  block = try @find_fit(arena, size, chain)
+  :found(block) = @find_fit(arena, size, chain) else return none
   prove was.blocks.is_boundary(was.blocks.after(block))
   spare = @remove(edit arena, block) - size
   if spare > 0 {
@@ -276,30 +276,90 @@ pub fn Bins.remove(edit self, edit arena: Arena, block: Int) -> Int {
   size
 }
 
-// This takes constant time, unless the size shares its bin and every later bin is empty. Then its
-// own bin is searched, since giving up would refuse a request that there's room for. Midway through
-// a conversion the chain may have room instead, and either list may be long, so this goes along
-// both in step, and returns none if the chain's has a fit first.
-fn Bins.find_fit(self, arena: Arena, size: BlockSize, chain: Chain) -> Size? {
-  spec model = arena.model
-  spec chain_has_room = has_fit(model.blocks, :chain, size)
-  proved require @is_sound(model) and chain.is_sound(model)
-  claim if result is some(block) {
-    model.blocks.is_free_in(:binned, block) and model.blocks.size(block) >= size
-  } else {
-    chain_has_room or not has_fit(model.blocks, :binned, size)
+// How a search of the bins ended. With `chain_has_room` it stopped early, so the bins may have room
+// too.
+type Fit = found(Size) | nothing_fits | chain_has_room
+
+spec fn is_right_fit(fit: Fit, blocks: Blocks, size: Int) -> Bool {
+  match fit {
+    :found(block) => blocks.is_free_in(:binned, block) and blocks.size(block) >= size
+    :nothing_fits => not has_fit(blocks, :binned, size)
+    :chain_has_room => has_fit(blocks, :chain, size)
   }
+}
+
+// This takes constant time, unless the size shares its bin and there's no quick fit. Then that bin
+// is searched, since giving up would refuse a request that there's room for.
+fn Bins.find_fit(self, arena: Arena, size: BlockSize, chain: Chain) -> Fit {
+  spec model = arena.model
+  proved require @is_sound(model) and chain.is_sound(model)
+  claim is_right_fit(result, model.blocks, size)
 
   spec too_small = count_too_small(model.blocks, size, model.blocks.end)
-  claim if succeeds and chain_has_room {
+  claim if succeeds and has_fit(model.blocks, :chain, size) {
     worked_at_most(reads: 9 + 4 * too_small, writes: 0, searches: 0)
   }
 
   spec has_own_bin = size <= largest_exact_size
-  claim if has_own_bin and has_fit(model.blocks, :binned, size) { result is not none }
+  claim if has_own_bin and has_fit(model.blocks, :binned, size) { result is :found(_) }
   claim if succeeds and has_own_bin { worked_at_most(reads: 1, writes: 0, searches: 0) }
   claim if has_own_bin and has_exact_fit(model.blocks, size) {
+    result is :found(block) and is_exact_fit(model.blocks, block, size)
+  }
+
+  claim never panics
+  claim terminates
+
+  if @quick_fit(arena, size) is some(block) { return :found(block) }
+  if size <= largest_exact_size { :nothing_fits } else { @search_shared_bin(arena, size, chain) }
+}
+
+// The first block in the size's bin if that's large enough, or else the first in any later bin.
+fn Bins.quick_fit(self, arena: Arena, size: BlockSize) -> Size? {
+  spec model = arena.model
+  spec has_own_bin = size <= largest_exact_size
+  proved require @is_sound(model)
+  claim if result is some(block) {
+    is_right_fit(:found(block), model.blocks, size)
+  } else {
+    are_later_bins_empty(@heads, size)
+  }
+
+  claim if has_own_bin and has_fit(model.blocks, :binned, size) { result is not none }
+  claim if has_own_bin and has_exact_fit(model.blocks, size) {
     result is some(block) and is_exact_fit(model.blocks, block, size)
+  }
+
+  claim if succeeds { worked_at_most(reads: 1, writes: 0, searches: 0) }
+  claim never panics
+
+  bin = bin_of(size)
+  prove bin == bin_for(size)
+  proof head_of(model, @heads, @history, bin)
+  proof if has_own_bin { head_fits_exactly(model, @heads, @history, size) }
+  head = Int(@heads[bin])
+  if head != nowhere and arena.header(head).size() >= size { return head }
+  if @occupied.first_after(bin) is some(later) {
+    proof head_of(model, @heads, @history, later)
+    proof bins_are_in_order(size, model.blocks.size(@heads[later]))
+    return Int(@heads[later])
+  }
+
+  proof fits_are_listed(model, @heads, @history, size)
+  none
+}
+
+// Midway through a conversion the chain may have room instead, and either list may be long. So this
+// goes along the size's bin and the chain in step, and stops at the first fit in either.
+fn Bins.search_shared_bin(self, arena: Arena, size: BlockSize, chain: Chain) -> Fit {
+  spec model = arena.model
+  spec chain_has_room = has_fit(model.blocks, :chain, size)
+  proved require @is_sound(model) and chain.is_sound(model) and are_later_bins_empty(@heads, size)
+  claim is_right_fit(result, model.blocks, size)
+
+  spec too_small = count_too_small(model.blocks, size, model.blocks.end)
+  claim if succeeds and chain_has_room {
+    worked_at_most(reads: 8 + 4 * too_small, writes: 0, searches: 0)
   }
 
   claim never panics
@@ -308,23 +368,10 @@ fn Bins.find_fit(self, arena: Arena, size: BlockSize, chain: Chain) -> Size? {
   bin = bin_of(size)
   prove bin == bin_for(size)
   proof head_of(model, @heads, @history, bin)
-  proof if has_own_bin { head_fits_exactly(model, @heads, @history, size) }
-  var block: Size = Int(@heads[bin])
-  if block != nowhere and arena.header(block).size() >= size { return block }
-  if @occupied.first_after(bin) is some(later) {
-    proof head_of(model, @heads, @history, later)
-    proof bins_are_in_order(size, model.blocks.size(@heads[later]))
-    return Int(@heads[later])
-  }
-
   proof fits_are_listed(model, @heads, @history, size)
-  var entry = chain.rover
+  var block: Size = Int(@heads[bin]), entry = chain.rover
   while block != nowhere {
     invariant block == nowhere or model.blocks.is_free_in(:binned, block)
-    invariant if has_own_bin {
-      block == nowhere and worked_at_most(reads: 1, writes: 0, searches: 0)
-    }
-
     invariant every fit: Int {
       if model.blocks.is_free_in(:binned, fit) and model.blocks.size(fit) >= size {
         reaches(model.nexts, @history, block, fit)
@@ -335,16 +382,16 @@ fn Bins.find_fit(self, arena: Arena, size: BlockSize, chain: Chain) -> Size? {
 
     invariant chain.is_search_at(model.blocks, size, entry)
     invariant if chain_has_room {
-      moves <= too_small + 1 and worked_at_most(reads: 1 + 4 * moves, writes: 0, searches: 0)
+      moves <= too_small + 1 and worked_at_most(reads: 4 * moves, writes: 0, searches: 0)
     }
 
     decreases if block == nowhere { 0 } else { 1 + @history.rank(block) }
 
     proof links_of(model, @heads, @history, block)
-    if arena.header(block).size() >= size { return block }
+    if arena.header(block).size() >= size { return :found(block) }
     block = arena.next_link(block)
-    entry = try chain.pass_too_small(arena, size, entry)
+    entry = chain.pass_too_small(arena, size, entry) else return :chain_has_room
   }
 
-  none
+  :nothing_fits
 }

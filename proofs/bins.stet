@@ -244,10 +244,13 @@ proof fn list_has_its_bin(
   }
 }
 
+spec fn are_later_bins_empty(heads: [u32; bin_count], size: BlockSize) -> Bool {
+  every bin in bin_for(size) + 1..bin_count { heads[bin] == nowhere }
+}
+
 // A block that's large enough is in the list of the size's own bin, or else in a later bin.
 proof fn fits_are_listed(model: Model, heads: [u32; bin_count], history: History, size: BlockSize) {
-  require are_linked(model, heads, history)
-  require every bin in bin_for(size) + 1..bin_count { heads[bin] == nowhere }
+  require are_linked(model, heads, history) and are_later_bins_empty(heads, size)
   claim every block: Int {
     if model.blocks.is_free_in(:binned, block) and model.blocks.size(block) >= size {
       reaches(model.nexts, history, heads[bin_for(size)], block)
