@@ -16,8 +16,10 @@ import ./proofs/changes {
 // Each size up to this has a bin to itself, so that any block in that bin is an exact fit.
 const largest_exact_size = size_for(65_536)
 
-// Larger sizes share bins, and each doubling of the size is split into this many.
-const bins_per_doubling = 16
+// Larger sizes share a bin if this many of their top bits are the same. The first of those is
+// always 1, so the rest say which of a doubling's bins it is.
+const class_bits = 5
+const bins_per_doubling = 1 << (class_bits - 1)
 const first_shared_bin = largest_exact_size / granule + 1
 const first_shared_class = class_of(largest_exact_size + granule)
 
@@ -42,10 +44,10 @@ fn bin_of(size: BlockSize) -> Bin {
   first_shared_bin + class_of(size) - first_shared_class
 }
 
-// Like a float, a class keeps the top five bits of the size, and how far they were shifted.
+// Like a float, a class keeps the top bits of the size, and how far they were shifted.
 fn class_of(size: BlockSize) -> Int {
   granules = u32(size) / granule
-  shift = (granules >> 5).bit_width()
+  shift = (granules >> class_bits).bit_width()
   shift * bins_per_doubling + Int(granules >> shift)
 }
 
@@ -341,7 +343,7 @@ fn Bins.quick_fit(self, arena: Arena, size: BlockSize) -> Size? {
   if head != nowhere and arena.header(head).size() >= size { return head }
   if @occupied.first_after(bin) is some(later) {
     proof head_of(model, @heads, @history, later)
-    proof bins_are_in_order(size, model.blocks.size(@heads[later]))
+    proof later_bins_have_larger_blocks(size, model.blocks.size(@heads[later]))
     return Int(@heads[later])
   }
 

@@ -32,6 +32,9 @@ spec fn History.with_newest(self, block: Int) -> History {
   History { inserted: @inserted + [block] }
 }
 
+// This is `bin_of` for any number, so that a claim can ask about any address without first showing
+// that a block is there. What isn't a block's size gets bin 1, only so that the answer is always a
+// bin that a size could have. No block is ever filed that way.
 spec fn bin_for(size: Int) -> Int {
   opaque
 
@@ -257,7 +260,7 @@ proof fn fits_are_listed(model: Model, heads: [u32; bin_count], history: History
     }
   } by {
     head_reaches(model, heads, history, block)
-    bins_are_in_order(model.blocks.size(block), size)
+    later_bins_have_larger_blocks(model.blocks.size(block), size)
   }
 }
 
@@ -293,10 +296,4 @@ proof fn head_fits_exactly(
 
   // The head is in this size's bin, so it can't have another size.
   if head != nowhere { small_sizes_share_no_bin(size, model.blocks.size(head)) }
-}
-
-proof fn bins_are_in_order(a: BlockSize, b: BlockSize) {
-  claim if bin_for(a) < bin_for(b) { a < b }
-
-  later_bins_have_larger_blocks(a, b)
 }
