@@ -60,6 +60,31 @@ spec fn spares(call: Call, block: Address) -> Bool {
   }
 }
 
+// Makes any one call, and carries on if it's refused. Both rules below rest on this, so a new kind
+// of call has to keep them both.
+fn make_call(edit heap: Heap, call: Call) {
+  claim every block: Address {
+    if (old heap).held(block) is not none and spares(call, block) {
+      heap.held(block) == (old heap).held(block)
+    }
+  }
+
+  claim if call is not :convert_to(_) {
+    heap.unconverted_bytes() <= (old heap).unconverted_bytes() and heap.target == old heap.target
+  }
+
+  match call {
+    :allocate(length) => _ = heap.allocate(length) catch _ { return }
+    :free(address) => heap.free(address) catch _ {}
+    :free_many(addresses) => _ = heap.free_many(addresses) catch _ { return }
+    :write(address, contents) => write(edit heap, address, contents) catch _ {}
+    :resize(address, length) => heap.resize(address, length) catch _ {}
+    :reallocate(address, length) => _ = heap.reallocate(address, length) catch _ { return }
+    :convert_to(layout) => heap.convert_to(layout) catch _ {}
+    :step(budget) => heap.step(budget)
+  }
+}
+
 // A live block keeps its address and its bytes through any calls that don't free it, write to it,
 // resize it or reallocate it.
 pub fn block_outlasts(edit heap: Heap, block: Address, calls: [Call]) {
@@ -69,21 +94,12 @@ pub fn block_outlasts(edit heap: Heap, block: Address, calls: [Call]) {
   for call in calls {
     invariant heap.held(block) == (old heap).held(block)
 
-    match call {
-      :allocate(length) => _ = heap.allocate(length) catch _ { continue }
-      :free(address) => heap.free(address) catch _ {}
-      :free_many(addresses) => _ = heap.free_many(addresses) catch _ { continue }
-      :write(address, contents) => write(edit heap, address, contents) catch _ {}
-      :resize(address, length) => heap.resize(address, length) catch _ {}
-      :reallocate(address, length) => _ = heap.reallocate(address, length) catch _ { continue }
-      :convert_to(layout) => heap.convert_to(layout) catch _ {}
-      :step(budget) => heap.step(budget)
-    }
+    make_call(edit heap, call)
   }
 }
 
-// If the operator keeps stepping, the conversion ends, whatever is allocated, freed, resized or
-// reallocated meanwhile.
+// If the operator keeps stepping and doesn't reverse the conversion, it ends, whatever other calls
+// are made meanwhile.
 pub fn conversion_ends(edit heap: Heap, calls_in_turn: [List<Call>]) {
   claim not heap.is_converting() and heap.target == old heap.target
   claim terminates
@@ -100,29 +116,13 @@ pub fn conversion_ends(edit heap: Heap, calls_in_turn: [List<Call>]) {
   }
 }
 
+// Makes all of these calls but `convert_to`. That's left out on purpose, since a conversion that's
+// reversed again and again needn't end.
 fn serve(edit heap: Heap, calls: [Call]) {
   claim heap.unconverted_bytes() <= (old heap).unconverted_bytes()
   claim heap.target == old heap.target
 
   for call in calls {
-    if call is :allocate(length) {
-      _ = heap.allocate(length) catch _ { continue }
-    }
-
-    if call is :free(address) {
-      heap.free(address) catch _ {}
-    }
-
-    if call is :free_many(addresses) {
-      _ = heap.free_many(addresses) catch _ { continue }
-    }
-
-    if call is :resize(address, length) {
-      heap.resize(address, length) catch _ {}
-    }
-
-    if call is :reallocate(address, length) {
-      _ = heap.reallocate(address, length) catch _ { continue }
-    }
+    if call is not :convert_to(_) { make_call(edit heap, call) }
   }
 }
