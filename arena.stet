@@ -1,6 +1,6 @@
-// The heap's memory, and what both layouts agree on about it. Blocks follow each other with no
-// gaps, and two free ones are never neighbors. A block is known by its address, which is where its
-// contents start, just after its header.
+// The heap's memory, and what both layouts agree on about it. Each block ends where the next
+// begins, and two free ones are never neighbors. A block is known by its address, which is where
+// its contents start, just after its header.
 //
 //     | 12 reserved bytes | header | contents | header | contents | … | end marker |
 //                                  ^ first_block                                   ^ end
@@ -398,10 +398,10 @@ pub fn Arena.block_before(self, block: Size) -> Size {
   if after_live == block { live } else { after_live }
 }
 
-// Whether the block before this one is free. Unlike a header's flag, this works in either layout.
-pub fn Arena.follows_free(self, block: Size) -> Bool {
+// This searches the index, so unlike a header's `follows_free` flag, it works in either layout.
+pub fn Arena.has_free_block_before(self, block: Size) -> Bool {
   proved require @model.blocks.is_settled() and @model.blocks.is_boundary(block)
-  claim result == @model.blocks.follows_free(block)
+  claim result == @model.blocks.has_free_block_before(block)
   claim if succeeds { worked_at_most(reads: 2, writes: 0, searches: 1) }
   claim never panics
 

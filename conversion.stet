@@ -111,7 +111,11 @@ fn Heap.frontier_splits_merge(self, block: Size) -> Bool {
   proved require @arena.model.blocks.is_live(block)
   claim result == sides.splits_merge(@arena.model.blocks, @frontier, block)
 
-  if block == @frontier { @arena.follows_free(block) } else { @frontier_splits_resize(block) }
+  if block == @frontier {
+    @arena.has_free_block_before(block)
+  } else {
+    @frontier_splits_resize(block)
+  }
 }
 
 // Whether the frontier is between a live block and a free one just after it.
@@ -144,10 +148,10 @@ fn Heap.advance(edit self) {
   claim never panics
 
   block = @frontier
-  before = @arena.header(block)
+  old_header = @arena.header(block)
   proof sides.replacing(was.blocks, block, :binned)
   prove was.blocks.is_boundary(was.blocks.after(block))
-  if before.is_free() {
+  if old_header.is_free() {
     proof first_in_list(was, block)
     size = @chain.pop_first(edit @arena)
     spec popped = @arena.model
@@ -156,14 +160,15 @@ fn Heap.advance(edit self) {
     proof chain_stays_sound(@chain, popped, @arena.model)
     proof sides.flags_after_conversion(was, @arena.model, block, :binned)
   } else {
-    @arena.set_header(block, Header.binned_live(before.length(), @arena.follows_free(block)))
+    follows_free = @arena.has_free_block_before(block)
+    @arena.set_header(block, Header.binned_live(old_header.length(), follows_free))
     proof bins_stay_sound(@bins, was, @arena.model)
     proof chain_stays_sound(@chain, was, @arena.model)
     proof sides.flags_after_conversion(was, @arena.model, block, :binned)
   }
 
   proof sides.converting(was.blocks, @arena.model.blocks, block, :binned)
-  @frontier = block + before.size()
+  @frontier = block + old_header.size()
 }
 
 // Converts the last binned block.
@@ -175,9 +180,9 @@ fn Heap.retreat(edit self) {
   claim never panics
 
   block = @arena.block_before(@frontier)
-  before = @arena.header(block)
+  old_header = @arena.header(block)
   proof sides.replacing(was.blocks, block, :chain)
-  if before.is_free() {
+  if old_header.is_free() {
     size = @bins.remove(edit @arena, block)
     spec removed = @arena.model
     proof chain_stays_sound(@chain, was, removed)
@@ -185,7 +190,7 @@ fn Heap.retreat(edit self) {
     proof bins_stay_sound(@bins, removed, @arena.model)
     proof sides.flags_after_conversion(was, @arena.model, block, :chain)
   } else {
-    @arena.set_header(block, Header.chain_live(before.length()))
+    @arena.set_header(block, Header.chain_live(old_header.length()))
     proof bins_stay_sound(@bins, was, @arena.model)
     proof chain_stays_sound(@chain, was, @arena.model)
     proof sides.flags_after_conversion(was, @arena.model, block, :chain)

@@ -31,6 +31,13 @@ const binned_live_bit: u32 = 2
 const follows_free_bit: u32 = 4
 const binned_free_bit: u32 = 4
 
+const live_bits = chain_live_bit | binned_live_bit
+const kind_bits = live_bits | follows_free_bit
+
+// A live header's length comes just above its kind.
+const chain_length_shift = 1
+const binned_length_shift = 3
+
 // The size of the smallest block that holds `length` bytes.
 pub fn size_for(length: Size) -> Int {
   claim result % granule == 0
@@ -46,7 +53,7 @@ pub fn Header.chain_live(length: Size) -> Header {
   claim not result.is_free() and result.layout() == :chain and result.length() == length
   claim result.size() == size_for(length) and not result.follows_free()
 
-  Header { bits: (u32(length) << 1) | chain_live_bit }
+  Header { bits: (u32(length) << chain_length_shift) | chain_live_bit }
 }
 
 pub fn Header.binned_live(length: Size, follows_free: Bool) -> Header {
@@ -55,7 +62,7 @@ pub fn Header.binned_live(length: Size, follows_free: Bool) -> Header {
   claim result.size() == size_for(length) and result.follows_free() == follows_free
 
   flag = if follows_free { follows_free_bit } else { 0 }
-  Header { bits: (u32(length) << 3) | flag | binned_live_bit }
+  Header { bits: (u32(length) << binned_length_shift) | flag | binned_live_bit }
 }
 
 pub fn Header.free(layout: Layout, size: BlockSize) -> Header {
@@ -65,7 +72,7 @@ pub fn Header.free(layout: Layout, size: BlockSize) -> Header {
   Header { bits: u32(size) | (if layout == :binned { binned_free_bit } else { 0 }) }
 }
 
-pub fn Header.is_free(self) -> Bool { (@bits & (chain_live_bit | binned_live_bit)) == 0 }
+pub fn Header.is_free(self) -> Bool { (@bits & live_bits) == 0 }
 
 pub fn Header.layout(self) -> Layout {
   is_binned = (@bits & chain_live_bit) == 0 and (@bits & (binned_live_bit | binned_free_bit)) != 0
@@ -75,7 +82,8 @@ pub fn Header.layout(self) -> Layout {
 pub fn Header.length(self) -> Size {
   require not @is_free()
 
-  Int(if (@bits & chain_live_bit) != 0 { @bits >> 1 } else { @bits >> 3 })
+  is_chain = (@bits & chain_live_bit) != 0
+  Int(if is_chain { @bits >> chain_length_shift } else { @bits >> binned_length_shift })
 }
 
 pub fn Header.size(self) -> Int {
@@ -95,7 +103,9 @@ pub fn Header.with_length(self, length: Size) -> Header {
 }
 
 // Whether this is a live binned block that comes just after a free one.
-pub fn Header.follows_free(self) -> Bool { (@bits & 7) == (follows_free_bit | binned_live_bit) }
+pub fn Header.follows_free(self) -> Bool {
+  (@bits & kind_bits) == (follows_free_bit | binned_live_bit)
+}
 
 // Only a live binned header has that flag, so any other is returned as it is.
 pub fn Header.with_follows_free(self, follows_free: Bool) -> Header {
@@ -103,6 +113,6 @@ pub fn Header.with_follows_free(self, follows_free: Bool) -> Header {
   claim @is_free() or result.length() == @length()
   claim result.follows_free() == (follows_free and not @is_free() and @layout() == :binned)
 
-  if (@bits & 3) != binned_live_bit { return self }
+  if (@bits & live_bits) != binned_live_bit { return self }
   Header { bits: if follows_free { @bits | follows_free_bit } else { @bits & ~follows_free_bit } }
 }

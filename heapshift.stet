@@ -14,7 +14,7 @@ import ./bins { Bins, are_flags_right, bins_stay_sound, flags_stay_right }
 import ./chain { Chain, chain_stays_sound, count_too_small, first_in_list }
 import ./header { Header, granule, header_size, size_for }
 import ./proofs/calls
-import ./proofs/changes { needed, no_holes }
+import ./proofs/changes { blocks_cover_heap, needed }
 import ./proofs/frontier as sides
 import ./proofs/model
 

@@ -3,7 +3,7 @@
 import ../arena { first_block }
 import ../header { Layout }
 import ./changes {
-  can_merge, has_fit, is_allocation, is_merge, merged_end, merged_start, needed, no_holes,
+  can_merge, has_fit, is_allocation, is_merge, merged_end, merged_start, needed, blocks_cover_heap,
   can_resize_in, is_resize, resized_shape,
 }
 import ./frontier { can_describe_all, is_frontier }
@@ -28,7 +28,7 @@ proof fn gap_is_a_fit(blocks: Blocks, frontier: Int, start: Int, size: Int) {
   // The block that has the gap's first byte is free, and what comes after that block isn't.
   if is_gap(blocks, start, size) {
     block = blocks.before(start + 1)
-    no_holes(blocks, start + 1)
+    blocks_cover_heap(blocks, start + 1)
     prove blocks.is_free(block) and start + size <= blocks.after(block)
   }
 }
@@ -68,7 +68,7 @@ pub proof fn after_merge(was: Blocks, now: Blocks, frontier: Int, block: Int) {
     if can_describe_all(layout, was) { can_describe_all(layout, now) }
   }
 
-  if block > first_block { no_holes(was, block) }
+  if block > first_block { blocks_cover_heap(was, block) }
   prove start <= block < end and was.has(start) and was.is_boundary(end) and not was.is_free(end)
   prove not (start < frontier < end) and was.shape(start).layout == was.shape(block).layout
   prove every other in start + 1..end { not now.has(other) }

@@ -160,7 +160,7 @@ proof fn neighbors_in_list(model: Model, before: Int, block: Int) {
   claim changes.merged_start(blocks, block)
     == if before != nowhere and blocks.after(before) == block { before } else { block }
 
-  if block > first_block { changes.no_holes(blocks, block) }
+  if block > first_block { changes.blocks_cover_heap(blocks, block) }
 }
 
 // A free block just after a live one is the next in the list, and the one after that is past them.

@@ -130,7 +130,7 @@ pub proof fn merging(was: Blocks, cleared: Blocks, block: Int) {
   claim cleared.has_room(start, merged)
   claim is_merge(was, cleared.with_block(start, merged), block)
 
-  if block > granule { no_holes(was, block) }
+  if block > granule { blocks_cover_heap(was, block) }
 }
 
 pub spec fn resized_shape(blocks: Blocks, block: Int, length: Size) -> Shape {
@@ -199,7 +199,7 @@ pub proof fn resizing(was: Blocks, cleared: Blocks, block: Int, length: Size) {
 }
 
 // The block before any address is the one that has the byte before it.
-pub proof fn no_holes(blocks: Blocks, address: Int) {
+pub proof fn blocks_cover_heap(blocks: Blocks, address: Int) {
   require blocks.is_settled() and granule < address <= blocks.end
   claim blocks.has(blocks.before(address)) and blocks.after(blocks.before(address)) >= address
 }

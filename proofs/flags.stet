@@ -2,7 +2,7 @@
 
 part of bins
 
-spec fn follows_binned_free(blocks: Blocks, address: Int) -> Bool {
+spec fn has_binned_free_before(blocks: Blocks, address: Int) -> Bool {
   any block: Int {
     blocks.is_free_in(:binned, block) and blocks.after(block) == address
   }
@@ -13,7 +13,7 @@ pub spec fn are_flags_right(model: Model) -> Bool {
 
   every block: Int {
     if model.blocks.is_live_in(:binned, block) {
-      model.flagged.has(block) == follows_binned_free(model.blocks, block)
+      model.flagged.has(block) == has_binned_free_before(model.blocks, block)
     }
   }
 }
@@ -53,9 +53,9 @@ proof fn flags_after_allocation(was: Model, now: Model, block: Int, length: Size
     }
   }
 
-  prove not follows_binned_free(now.blocks, block)
+  prove not has_binned_free_before(now.blocks, block)
   prove if block + needed(length) < next { now.blocks.is_free_in(:binned, block + needed(length)) }
-  prove follows_binned_free(now.blocks, next) == (block + needed(length) < next)
+  prove has_binned_free_before(now.blocks, next) == (block + needed(length) < next)
   prove every other: Int {
     if other != block and now.blocks.is_live_in(:binned, other) {
       was.blocks.is_live_in(:binned, other)
@@ -64,7 +64,7 @@ proof fn flags_after_allocation(was: Model, now: Model, block: Int, length: Size
 
   prove every other: Int {
     if other != next {
-      follows_binned_free(now.blocks, other) == follows_binned_free(was.blocks, other)
+      has_binned_free_before(now.blocks, other) == has_binned_free_before(was.blocks, other)
     }
   }
 }
@@ -75,7 +75,7 @@ proof fn flags_after_merge(was: Model, now: Model, block: Int) {
   require now.has_flags_of(was, changes.merged_end(was.blocks, block), true)
   claim are_flags_right(now)
 
-  if block > first_block { changes.no_holes(was.blocks, block) }
+  if block > first_block { changes.blocks_cover_heap(was.blocks, block) }
 }
 
 proof fn flags_after_resize(was: Model, now: Model, block: Int, length: Size) {
@@ -94,10 +94,10 @@ proof fn flags_after_resize(was: Model, now: Model, block: Int, length: Size) {
     other == was.blocks.after(block) or not was.blocks.has(other)
   }
 
-  prove follows_binned_free(now.blocks, end) == (rest < end)
+  prove has_binned_free_before(now.blocks, end) == (rest < end)
   prove every other: Int {
     if other <= block or end < other {
-      follows_binned_free(now.blocks, other) == follows_binned_free(was.blocks, other)
+      has_binned_free_before(now.blocks, other) == has_binned_free_before(was.blocks, other)
     }
   }
 }
@@ -116,5 +116,5 @@ proof fn flag_finds_neighbor(model: Model, block: Int) {
     start == block
   }
 
-  if block > first_block { changes.no_holes(blocks, block) }
+  if block > first_block { changes.blocks_cover_heap(blocks, block) }
 }

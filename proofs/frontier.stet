@@ -93,7 +93,7 @@ pub proof fn flags_after_conversion(was: Model, now: Model, block: Int, layout: 
   }
 
   require if now.blocks.is_live_in(:binned, block) {
-    now.flagged.has(block) == was.blocks.follows_free(block)
+    now.flagged.has(block) == was.blocks.has_free_block_before(block)
   }
 
   claim are_flags_right(now)
@@ -106,7 +106,7 @@ pub proof fn chain_is_last(blocks: Blocks, frontier: Int) {
 
 // The frontier is between a block and a free neighbor.
 pub spec fn splits_merge(blocks: Blocks, frontier: Int, block: Int) -> Bool {
-  if block == frontier { return blocks.follows_free(block) }
+  if block == frontier { return blocks.has_free_block_before(block) }
   splits_resize(blocks, frontier, block)
 }
 

@@ -23,7 +23,7 @@ proof fn one_owner(heap: Heap, byte: Int) {
   claim heap.is_free_byte(byte) == blocks.is_free(owner)
   claim if blocks.has(owner) { blocks.shape(owner).layout == heap.layout_at(byte) }
 
-  if first_block <= byte < blocks.end { no_holes(blocks, byte + 1) }
+  if first_block <= byte < blocks.end { blocks_cover_heap(blocks, byte + 1) }
 }
 
 spec fn Heap.describes(self, addresses: [Int], blocks: [Block]) -> Bool {

@@ -24,7 +24,7 @@ pub spec fn free_shape(layout: Layout, size: Int) -> Shape {
   Shape { size, length: 0, layout, is_free: true }
 }
 
-// The blocks, by address. Partway through a call there may be holes between them.
+// The blocks, by address. Partway through a call, some bytes may belong to no block.
 pub spec type Blocks { pub readonly end: Int, pub readonly shapes: SpecMap<Int, Shape> }
   claim first_block < @end <= max_heap_size and @end % granule == 0
   claim every block, shape in @shapes { can_hold(@end, block, shape) }
@@ -189,7 +189,7 @@ proof fn free_below_fits(blocks: Blocks, limit: Int, end: Int) {
   }
 }
 
-// Between calls, blocks follow each other with no holes, and two free ones are never neighbors.
+// Between calls, each block ends where the next begins, and two free ones are never neighbors.
 pub spec fn Blocks.is_settled(self) -> Bool {
   opaque
 
@@ -200,7 +200,7 @@ pub spec fn Blocks.is_settled(self) -> Bool {
   }
 }
 
-pub spec fn Blocks.follows_free(self, address: Int) -> Bool {
+pub spec fn Blocks.has_free_block_before(self, address: Int) -> Bool {
   any block: Int { @is_free(block) and @after(block) == address }
 }
 
