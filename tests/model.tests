@@ -1,7 +1,7 @@
 // Runs a heap beside a plain list of what's been allocated, and checks the rules of NOTES.md after
 // every call. The list knows nothing of headers or links, and works out its gaps from scratch.
 
-import heapshift { Heap, Layout, Misfit }
+import heapshift { Heap, Layout, ListedTwice, Misfit, NotLive }
 import random
 
 data Allocation { address: Int, length: Size, seed: u8 }
@@ -20,6 +20,8 @@ fn Trial.new(size: Int, layout: Layout) -> Trial {
 }
 
 fn size_of(length: Size) -> Int { (length + 4).round_up(16) }
+
+fn Trial.is_live(self, address: Int) -> Bool { @allocations.any(each => each.address == address) }
 
 fn Trial.live_spans(self) -> List<Span> {
   spans = @allocations.map(each => Span { address: each.address, size: size_of(each.length) })
@@ -102,8 +104,8 @@ fn Span.holds(self, address: Int) -> Bool { @address <= address < @address + @si
 // No budget pays for what a free converts, so that's counted here, from the blocks themselves.
 fn Trial.free(edit self, address: Int) {
   (before, frontier) = (@heap.blocks(), @heap.frontier)
-  if not @allocations.any(each => each.address == address) {
-    expect @heap.free(address) fails heapshift.NotLive { address }
+  if not @is_live(address) {
+    expect @heap.free(address) fails NotLive { address }
     expect @heap.blocks() == before
     return
   }
@@ -116,14 +118,15 @@ fn Trial.free(edit self, address: Int) {
   expect converted.is_empty() != (merged.holds(frontier - 1) and merged.holds(frontier))
 }
 
-// The address that a list has to be refused for, if there is one.
-fn Trial.bad_address(self, addresses: [Int]) -> Int? {
+type ListRefusal = not_live(Int) | listed_twice(Int)
+
+fn Trial.list_refusal(self, addresses: [Int]) -> ListRefusal? {
   for address in addresses {
-    if not @allocations.any(each => each.address == address) { return address }
+    if not @is_live(address) { return :not_live(address) }
   }
 
   for at, address in addresses {
-    if addresses[..at].has(address) { return address }
+    if addresses[..at].has(address) { return :listed_twice(address) }
   }
 
   none
@@ -131,11 +134,10 @@ fn Trial.bad_address(self, addresses: [Int]) -> Int? {
 
 fn Trial.free_many(edit self, addresses: [Int]) {
   before = @heap.blocks()
-  if @bad_address(addresses) is some(address) {
-    if @allocations.any(each => each.address == address) {
-      expect @heap.free_many(addresses) fails heapshift.ListedTwice { address }
-    } else {
-      expect @heap.free_many(addresses) fails heapshift.NotLive { address }
+  if @list_refusal(addresses) is some(refusal) {
+    match refusal {
+      :not_live(address) => expect @heap.free_many(addresses) fails NotLive { address }
+      :listed_twice(address) => expect @heap.free_many(addresses) fails ListedTwice { address }
     }
 
     expect @heap.blocks() == before
@@ -286,15 +288,24 @@ fn Trial.check_frontier(self) {
   expect @heap.is_converting() == not unconverted.is_empty()
 }
 
-// These lengths are just around the multiples of 256 MiB.
-fn huge_length(n: u8) -> Size { ((Int(n) % 4 + 1) << 28) + Int(n) / 4 - 40 }
+type MiddlingLength = Int where 0 <= it <= 1 << 18
 
-type NewLength = small(u8) | huge(u8) | longest | past_longest
+// The huge lengths are just around the multiples of 256 MiB.
+type LongLength = middling(MiddlingLength) | huge(u8)
+
+fn LongLength.value(self) -> Size {
+  match self {
+    :middling(length) => length
+    :huge(n) => ((Int(n) % 4 + 1) << 28) + Int(n) / 4 - 40
+  }
+}
+
+type NewLength = small(u8) | long(LongLength) | longest | past_longest
 
 fn Trial.length_for(self, index: Int, wanted: NewLength) -> Size {
   match wanted {
     :small(length) => length
-    :huge(n) => huge_length(n)
+    :long(length) => length.value()
     :longest => @heap.longest_length(@allocations[index].address)
     :past_longest => @heap.longest_length(@allocations[index].address) + 1
   }
@@ -311,9 +322,10 @@ fn Trial.address_for(self, listed: Listed) -> Int {
   }
 }
 
+// Small allocations have a case to themselves, so that generated calls often make one.
 type Call =
   | allocate(u8)
-  | allocate_huge(u8)
+  | allocate_long(LongLength)
   | free(u8)
   | free_address(u8)
   | free_many(List<Listed>)
@@ -326,7 +338,7 @@ fn Trial.call(edit self, call: Call) {
   unconverted_before = @heap.unconverted_bytes()
   match call {
     :allocate(length) => @allocate(length)
-    :allocate_huge(n) => @allocate(huge_length(n))
+    :allocate_long(length) => @allocate(length.value())
     :free(pick) => if not @allocations.is_empty() {
       @free(@allocations[Int(pick) % @allocations.size].address)
     }
@@ -361,7 +373,7 @@ fn random_length(edit rng: random.Rng) -> NewLength {
   match rng.below(8) {
     0..=3 => :small(n / 4)
     4 => :small(n)
-    5 => :huge(n)
+    5 => :long(:huge(n))
     6 => :longest
     else => :past_longest
   }
@@ -392,6 +404,23 @@ fn random_call(edit rng: random.Rng) -> Call {
   }
 }
 
+fn random_call_with_huge(edit rng: random.Rng) -> Call {
+  if rng.chance(0.25) { :allocate_long(:huge(u8(rng.below(256)))) } else { random_call(edit rng) }
+}
+
+// Most of these calls' lengths are 0, or within 48 bytes of `middle`.
+fn random_call_near(edit rng: random.Rng, middle: Size) -> Call {
+  length = LongLength.middling(middle + rng.below(96) - 48)
+  pick = u8(rng.below(256))
+  match rng.below(10) {
+    0..=2 => :allocate_long(length)
+    3..=4 => :allocate(0)
+    5 => :reallocate(pick, :long(length))
+    6..=7 => :free(pick)
+    else => random_call(edit rng)
+  }
+}
+
 // Generated lists are short, and seldom fill a heap or break it into many pieces.
 test "the rules hold through a long run" (layout: Layout, seed: u32) {
   var trial = Trial.new(1024, layout), rng = random.new(seed)
@@ -400,11 +429,7 @@ test "the rules hold through a long run" (layout: Layout, seed: u32) {
 
 test "the rules hold in the largest heap, with huge blocks" (layout: Layout, seed: u32) {
   var trial = Trial.new(1 << 31, layout), rng = random.new(seed)
-  for _ in 0..135 {
-    trial.call(
-      if rng.chance(0.25) { :allocate_huge(u8(rng.below(256))) } else { random_call(edit rng) }
-    )
-  }
+  for _ in 0..135 { trial.call(random_call_with_huge(edit rng)) }
 }
 
 // Lengths that are far apart never compete for a hole, so these are all close to one power of two.
@@ -412,17 +437,7 @@ test "the rules hold among blocks of nearly one size" (layout: Layout, seed: u32
   var rng = random.new(seed)
   for power in 6..=17 {
     var trial = Trial.new(32 << power, layout)
-    for _ in 0..100 {
-      length = (1 << power) + rng.below(96) - 48
-      match rng.below(10) {
-        0..=2 => trial.allocate(length)
-        3..=4 => trial.call(:allocate(0))
-        5 if not trial.allocations.is_empty() =>
-          trial.reallocate(rng.below(trial.allocations.size), length)
-        6..=7 => trial.call(:free(u8(rng.below(256))))
-        else => trial.call(random_call(edit rng))
-      }
-    }
+    for _ in 0..100 { trial.call(random_call_near(edit rng, 1 << power)) }
   }
 }
 
@@ -470,7 +485,7 @@ test "in a small heap, freeing a list does what single frees would, or else noth
   for addresses in small_lists(3) {
     var together = copy trial, singly = copy trial
     together.call(:free_many(addresses.map(address => Listed.raw(u8(address / 8)))))
-    if trial.bad_address(addresses) is none {
+    if trial.list_refusal(addresses) is none {
       for address in addresses { singly.free(address) }
     }
 
@@ -510,11 +525,8 @@ test "the only hole that fits is found, however many smaller ones come first" {
   // The holes are all in one layout, or are split between the two.
   trial.convert_to(if trial.target == :chain { :binned } else { :chain })
   trial.step(each(0, holes))
-  trial.allocate(length + 1)
-  trial.allocate(length)
-  trial.allocate(length)
+  for wanted in [length + 1, length, length] { trial.call(:allocate_long(:middling(wanted))) }
   expect trial.allocations.count(allocation => allocation.length > 0) == 1
-  trial.check_free_blocks()
 }
 
 test "a reallocation in a small heap is a resize, or else an allocation and then a free" {
