@@ -26,20 +26,12 @@
     does a reallocation that moves. Both hold at any point of a conversion.
 
 ## Other rules
-- While the target is binned, a block that it couldn't describe is refused with `:too_long`, even if
-  the chain's side has room. So a conversion that has started can't get stuck.
-- A block that's too long for the bins, and is made on the way back to the chain, stops a second
-  reversal for as long as it's live and that long.
 - A free or a resize that has to convert blocks does so first, and toward the target. No step's
   budget pays for that, and it can finish a conversion. Freeing a list can convert up to two blocks
   for each address.
 - An allocation tries the bins before the chain, whichever way the conversion is going. If it has to
   search a bin, it searches the chain in step, and takes the first fit that either has.
-- `:no_room` only comes after a whole search, and each retry searches again.
 - Growing a block takes bytes only from the front of the free block just after it. Shrinking frees
   the spare bytes at once, and they merge with a free block just after it, or else become a free
   block in its own layout.
 - A block can have a length of 0, and gets an address of its own. A budget of 0 does nothing.
-- A length or a budget that's negative or over 2^56, or a heap size that's out of range, is the
-  caller's bug, and panics.
-- A heap never grows. Its size is rounded down to a multiple of 16, and 16 bytes are reserved.
