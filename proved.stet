@@ -91,11 +91,7 @@ pub fn block_outlasts(edit heap: Heap, block: Address, calls: [Call]) {
   proved require heap.is_live(block) and every call in calls { spares(call, block) }
   claim heap.is_live(block) and heap.held(block) == (old heap).held(block)
 
-  for call in calls {
-    invariant heap.held(block) == (old heap).held(block)
-
-    make_call(edit heap, call)
-  }
+  for call in calls { make_call(edit heap, call) }
 }
 
 // If the operator keeps stepping and doesn't reverse the conversion, it ends, whatever other calls

@@ -5,10 +5,6 @@ part of heapshift
 proof fn all_can_be_described(heap: Heap, layout: Layout) {
   require every address: Address { not heap.is_misfit(address, layout) }
   claim sides.can_describe_all(layout, heap.arena.model.blocks)
-
-  prove every block: Int {
-    if heap.arena.model.blocks.is_live(block) { heap.held(block) is not none }
-  }
 }
 
 proof fn one_more_converted(first: Heap, last: Heap, now: Heap) {
